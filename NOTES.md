@@ -1,0 +1,15 @@
+# Notes
+
+## Open questions about the spec
+- **Does a record that's already invalid still get lookups?** The spec only rules them out for the field that failed. So its other fields go on, and one batch finds all of a record's problems.
+- **What is a record that has both a problem and a lookup that couldn't be completed?** It's invalid, since no answer could save it. The verdict lists that lookup too.
+- **Is a failed lookup retried?** No, since that would ask the same question twice. A caller retries before it answers, or puts the unverifiable records in a new batch.
+- **What is "limited in size"?** Each request, by its number of keys. A round has as many requests as it needs.
+
+## Rules that must always hold
+1. I'm never asked the same question twice in one batch.
+2. I'm never asked about a field that failed its local checks.
+3. A lookup that I couldn't complete never counts as a pass, or as proof that something is absent.
+4. Each request is of one kind, and is no larger than the limit that I set.
+5. Every batch comes to an end, and I'm asked all that's needed to decide each record.
+6. A record's verdict depends only on that record and the answers about it, and not on the rest of the batch or the order of my answers.
