@@ -1,23 +1,51 @@
-// Takes a list of records through the rules.
+// Takes a list of records through the rules, a round of lookups at a time.
+import ./ledger { Answer, AnswerError, Ledger, Lookup }
+import ./progress { Progress }
+import ./requests { Request, pack }
 import ./rules { Rules }
-import ./verdict { Problem, Verdict }
+import ./verdict { Verdict }
 
-pub unique type Batch<Record: Owned> { rules: Rules<Record>, records: List<Record> }
-
-pub fn Batch.new(take rules: Rules<Record>, take records: List<Record>) -> Batch<Record> {
-  Batch { rules, records }
+// It's unique because a copy would ask the same questions again.
+pub unique type Batch<Record: Owned, Kind: Key + Copy + Owned, Fact: Owned> {
+  rules: Rules<Record, Kind, Fact>,
+  records: List<Progress<Record, Kind, Fact>>,
+  ledger: Ledger<Kind, Fact>,
 }
 
-// Returns a verdict for each record, in the order that they were given.
-pub fn Batch.finish(take self) -> List<Verdict> {
-  @records.map(record => {
-    var problems = List<Problem>()
-    for rule in @rules.stages {
-      for check in rule.checks {
-        if check(record) is some(message) { problems.push(Problem { field: rule.field, message }) }
-      }
-    }
+pub fn Batch.new(
+  take rules: Rules<Record, Kind, Fact>,
+  take records: List<Record>,
+) -> Batch<Record, Kind, Fact> {
+  var started = List<Progress<Record, Kind, Fact>>()
+  for record in take records { started.push(Progress.new(record, rules.stages.size)) }
+  Batch { rules, records: started, ledger: Ledger.new() }
+}
 
-    if problems.is_empty() { Verdict.valid } else { :invalid(problems) }
-  })
+// Runs everything that the answers so far allow, and returns the lookups that are needed next, or
+// none if there's nothing new to ask. It visits every record, so answer as much of a round as you
+// can before you call it again.
+pub fn Batch.next_round(edit self) -> List<Request<Kind>>? {
+  needed = @advance()
+  fresh = @ledger.ask(needed)
+  if fresh.is_empty() { none } else { pack(fresh, @rules.limits) }
+}
+
+// Answers one key of a request, from this round or an earlier one.
+pub fn Batch.answer(edit self, kind: Kind, key: Str, take answer: Answer<Fact>) fails AnswerError {
+  @ledger.record(Lookup { kind, key }, answer)
+}
+
+// Returns a verdict for each record, in the order that they were given. It may be called at any
+// time, as at a deadline, and each lookup that's still needed then becomes a gap.
+pub fn Batch.finish(take self) -> List<Verdict<Kind>> {
+  var batch = take self
+  _ = batch.advance()
+  batch.records.map(progress => progress.verdict(batch.rules, batch.ledger))
+}
+
+// Returns the lookups of the stages that ran. They may repeat, or have been asked before.
+fn Batch.advance(edit self) -> List<Lookup<Kind>> {
+  var needed = List<Lookup<Kind>>()
+  for edit progress in @records { progress.advance(@rules, @ledger, edit needed) }
+  needed
 }

@@ -1,7 +1,22 @@
-// The rules that a user declares.
+// The rules that a user declares. They're a list of stages, each of which runs for a record only
+// once the earlier stages that it follows have passed.
+import ./requests { Limits, MaxKeys }
 
-// Refers to a stage of the Rules that returned it, so that later stages can follow it.
+// Refers to a stage, so that later ones can follow it. Use it only with the Rules that it came
+// from.
 pub type Stage { index: Size }
+
+// What a lookup has to show for its stage to pass, with the message for when it shows the opposite.
+// Even `either` needs the lookup to be completed.
+pub type Need = present(Text) | absent(Text) | either
+
+// A fact that an earlier stage found for a record.
+pub data Found<Kind: Key + Copy + Owned, Fact: Owned> {
+  field: Str,
+  kind: Kind,
+  key: Str,
+  fact: read Fact,
+}
 
 // If a field could be declared twice, its lookups could get past half of its local checks.
 pub data DuplicateField { name: Text }
@@ -10,17 +25,54 @@ DuplicateField is Shown {
   fn text(self) -> Text { "the field {@name} is already declared" }
 }
 
-internal data Rule<Record: Owned> { field: Text, checks: List<fn(Record) -> Text?> }
+internal type Work<Record: Owned, Kind: Key + Copy + Owned, Fact: Owned> =
+  | local(List<fn(Record) -> Text?>)
+  | lookup(Kind, fn(Record, [Found<Kind, Fact>]) -> List<Text>, Need)
 
-pub type Rules<Record: Owned> { internal readonly stages: List<Rule<Record>> }
+internal data Rule<Record: Owned, Kind: Key + Copy + Owned, Fact: Owned> {
+  field: Text,
+  // The indexes of the stages that this one follows, directly or through others, in order.
+  after: List<Size>,
+  work: Work<Record, Kind, Fact>,
+}
 
-pub fn Rules.new() -> Rules<Record> { Rules { stages: [] } }
+pub type Rules<Record: Owned, Kind: Key + Copy + Owned, Fact: Owned> {
+  internal readonly stages: List<Rule<Record, Kind, Fact>>,
+  internal readonly limits: Limits<Kind>,
+}
+
+// No request will have more than max_keys keys, unless its kind is given a limit of its own.
+pub fn Rules.new(max_keys: MaxKeys) -> Rules<Record, Kind, Fact> {
+  Rules { stages: [], limits: Limits { usual: max_keys, by_kind: Map() } }
+}
+
+pub fn Rules.set_max_keys(edit self, kind: Kind, max_keys: MaxKeys) {
+  @limits.by_kind[kind] = max_keys
+}
 
 // Declares a field with its local checks, which are its first stage. Each check returns what's
 // wrong, or none, and all of them are run.
 pub fn Rules.field(edit self, name: Str, take checks: List<fn(Record) -> Text?> = []) -> Stage
     fails DuplicateField {
   if @stages.any(rule => rule.field == name) { fail DuplicateField { name } }
-  @stages.push(Rule { field: name, checks })
+  @stages.push(Rule { field: name, after: [], work: :local(checks) })
+  Stage { index: @stages.size - 1 }
+}
+
+// Adds a stage to the same field as previous, which asks about each key that `keys` returns. That's
+// given the record, and the facts that were found by the stages that this one follows. If it
+// returns no keys, as for an optional field that's empty, the stage passes.
+pub fn Rules.look_up(
+  edit self,
+  previous: Stage,
+  kind: Kind,
+  take keys: fn(Record, [Found<Kind, Fact>]) -> List<Text>,
+  take need: Need,
+) -> Stage {
+  require previous.index < @stages.size
+
+  followed = @stages[previous.index]
+  after = followed.after + [previous.index]
+  @stages.push(Rule { field: followed.field, after, work: :lookup(kind, keys, need) })
   Stage { index: @stages.size - 1 }
 }

@@ -1,6 +1,37 @@
-// What a batch concludes about a record.
+// What a batch concludes about an answer, and about a record.
+import ./ledger { Answer, Lookup }
+import ./rules { Need }
 
-pub type Verdict = valid | invalid(List<Problem>)
+// A record with a problem is invalid whatever its gaps would have shown. They're listed because
+// they may hide more problems. Both lists are in the order that the stages were declared.
+pub type Verdict<Kind: Key + Copy + Owned> =
+  | valid
+  | invalid(List<Problem>, List<Gap<Kind>>)
+  | unverifiable(List<Gap<Kind>>)
 
-// Something that's known to be wrong with a field.
-pub data Problem { field: Text, message: Text }
+// Something that's known to be wrong with a field. If a lookup showed it, this has its key.
+pub data Problem { field: Text, message: Text, key: Text? = none }
+
+// A lookup that a field needed, and that wasn't completed.
+pub data Gap<Kind: Key + Copy + Owned> { field: Text, lookup: Lookup<Kind>, cause: Cause }
+
+pub type Cause = failed(Text) | unanswered
+
+internal fn Verdict.of_findings(
+  take problems: List<Problem>,
+  take gaps: List<Gap<Kind>>,
+) -> Verdict<Kind> {
+  if not problems.is_empty() { return :invalid(problems, gaps) }
+  if gaps.is_empty() { :valid } else { :unverifiable(gaps) }
+}
+
+internal type Judgment = met | unmet(Text) | unknown(Cause)
+
+internal fn judge<Fact: Owned>(need: Need, answer: read Answer<Fact>?) -> Judgment {
+  match answer {
+    none => :unknown(:unanswered)
+    some(:failed(reason)) => :unknown(:failed(reason))
+    some(:found(_)) => if need is :absent(message) { :unmet(message) } else { :met }
+    some(:missing) => if need is :present(message) { :unmet(message) } else { :met }
+  }
+}
