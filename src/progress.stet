@@ -61,6 +61,15 @@ fn Progress.run(
     :lookup(kind, keys, _) => {
       :needs(keys(@record, @facts_for(rule, rules, ledger)).map(key => Lookup { kind, key }))
     }
+    :check(check) => {
+      :checked(
+        if check(@record, @facts_for(rule, rules, ledger)) is some(message) {
+          [message]
+        } else {
+          []
+        }
+      )
+    }
   }
 }
 

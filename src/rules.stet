@@ -28,6 +28,7 @@ DuplicateField is Shown {
 internal type Work<Record: Owned, Kind: Key + Copy + Owned, Fact: Owned> =
   | local(List<fn(Record) -> Text?>)
   | lookup(Kind, fn(Record, [Found<Kind, Fact>]) -> List<Text>, Need)
+  | check(fn(Record, [Found<Kind, Fact>]) -> Text?)
 
 internal data Rule<Record: Owned, Kind: Key + Copy + Owned, Fact: Owned> {
   field: Text,
@@ -62,17 +63,46 @@ pub fn Rules.field(edit self, name: Str, take checks: List<fn(Record) -> Text?> 
 // Adds a stage to the same field as previous, which asks about each key that `keys` returns. That's
 // given the record, and the facts that were found by the stages that this one follows. If it
 // returns no keys, as for an optional field that's empty, the stage passes.
+//
+// If the keys come from other fields too, list those fields or their stages in also_after.
 pub fn Rules.look_up(
   edit self,
   previous: Stage,
   kind: Kind,
   take keys: fn(Record, [Found<Kind, Fact>]) -> List<Text>,
   take need: Need,
+  also_after: [Stage] = [],
 ) -> Stage {
-  require previous.index < @stages.size
+  @add(previous, also_after, :lookup(kind, keys, need))
+}
 
-  followed = @stages[previous.index]
-  after = followed.after + [previous.index]
-  @stages.push(Rule { field: followed.field, after, work: :lookup(kind, keys, need) })
+// Adds a stage to the same field as previous, which checks the record against the facts that were
+// found by the stages that this one follows. The check returns what's wrong, or none.
+pub fn Rules.check(
+  edit self,
+  previous: Stage,
+  take check: fn(Record, [Found<Kind, Fact>]) -> Text?,
+  also_after: [Stage] = [],
+) -> Stage {
+  @add(previous, also_after, :check(check))
+}
+
+fn Rules.add(
+  edit self,
+  previous: Stage,
+  also_after: [Stage],
+  take work: Work<Record, Kind, Fact>,
+) -> Stage {
+  followed = [previous] + also_after
+  if followed.any(stage => stage.index >= @stages.size) { panic("a Stage is from other Rules") }
+
+  var after = List<Size>()
+  for index in 0..@stages.size {
+    if followed.any(stage => stage.index == index or @stages[stage.index].after.has(index)) {
+      after.push(index)
+    }
+  }
+
+  @stages.push(Rule { field: @stages[previous.index].field, after, work })
   Stage { index: @stages.size - 1 }
 }
