@@ -35,6 +35,42 @@ pub fn Batch.answer(edit self, kind: Kind, key: Str, take answer: Answer<Fact>) 
   @ledger.record(Lookup { kind, key }, answer)
 }
 
+// Answers a whole request from a source that lists only what it found, as a SQL query does. Each
+// key that isn't in found is recorded as missing, so never pass a reply that may have been cut
+// short. If it fails, nothing is recorded.
+pub fn Batch.answer_exhaustively(edit self, request: Request<Kind>, take found: Map<Text, Fact>)
+    fails AnswerError {
+  keys = Set.of(request.keys)
+
+  // A source that respells a key, as "ann" for "Ann", would otherwise make it look absent.
+  for key, _ in found {
+    if not keys.has(key) { fail AnswerError.not_asked(key) }
+  }
+
+  for key in keys { @ledger.expect_open(Lookup { kind: request.kind, key }) }
+
+  var facts = take found
+  for key in keys {
+    @answer(
+      request.kind,
+      key,
+      if facts.swap_remove(key) is some(fact) { :found(fact) } else { :missing },
+    )
+  }
+}
+
+// Records why a request couldn't be completed. Any of its keys that have answers keep them.
+pub fn Batch.answer_failed(edit self, request: Request<Kind>, reason: Str) fails AnswerError {
+  lookups = request.keys.map(key => Lookup { kind: request.kind, key })
+  for lookup in lookups {
+    if not @ledger.was_asked(lookup) { fail AnswerError.not_asked(lookup.key) }
+  }
+
+  for lookup in lookups {
+    if @ledger.answer_to(lookup) is none { @ledger.record(lookup, :failed(reason)) }
+  }
+}
+
 // Returns a verdict for each record, in the order that they were given. It may be called at any
 // time, as at a deadline, and each lookup that's still needed then becomes a gap.
 pub fn Batch.finish(take self) -> List<Verdict<Kind>> {

@@ -45,8 +45,12 @@ internal fn Ledger.ask(edit self, needed: [Lookup<Kind>]) -> List<Lookup<Kind>> 
   fresh
 }
 
-internal fn Ledger.record(edit self, lookup: Lookup<Kind>, take answer: Answer<Fact>) {
+internal fn Ledger.expect_open(self, lookup: Lookup<Kind>) {
   if not @was_asked(lookup) { fail AnswerError.not_asked(lookup.key) }
   if @answer_to(lookup) is not none { fail AnswerError.already_answered(lookup.key) }
+}
+
+internal fn Ledger.record(edit self, lookup: Lookup<Kind>, take answer: Answer<Fact>) {
+  @expect_open(lookup)
   @entries[lookup] = some(answer)
 }
