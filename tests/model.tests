@@ -1,0 +1,201 @@
+// Compares the package with a plain model, on generated rules, records and answers. The model takes
+// one record at a time, keeps no state, and calls nothing of the package's.
+import deferred { Answer, Batch, Found, Gap, Lookup, Need, Problem, Rules, Stage, Verdict }
+import sim
+
+// There are few kinds and keys, so that records and stages often share a question.
+type Source = account | region
+type Word = a | b | c
+type Row = List<Word> where it.size <= 3
+type Rows = List<Row> where it.size <= 5
+type SmallLimit = Int where 1 <= it <= 3
+
+type Reply = found_a | found_b | found_c | missing | failed | silent
+type World = [[Reply; 3]; 2]
+
+type KeysFrom = row | facts
+type Want = present | absent | either
+type Job = field(Word?) | look_up(Source, KeysFrom, Want) | check(Word)
+
+// Picks count back from the latest stage, and wrap around.
+data Step { job: Job, previous: u8, also_after: u8? }
+type Steps = List<Step> where it.size <= 8
+
+fn row_lacks(row: List<Word>, banned: Word?) -> Text? {
+  if banned is some(word) and row.has(word) { "has {word}" } else { none }
+}
+
+fn facts_lack(_row: List<Word>, found: [Found<Source, Word>], banned: Word) -> Text? {
+  if found.any(each => each.fact == banned) { "found {banned} in {found.size}" } else { none }
+}
+
+fn keys_from(row: List<Word>, found: [Found<Source, Word>], origin: KeysFrom) -> List<Text> {
+  if origin == :row { row.map(word => "{word}") } else { found.map(each => "{each.fact}") }
+}
+
+// Turns the steps into stages, each with the indexes of those that it follows directly.
+fn plan(steps: [Step]) -> List<(Job, List<Int>)> {
+  var stages: List<(Job, List<Int>)> = [(:field(none), [])]
+  for step in steps {
+    var picks = List<u8>()
+    if step.job is not :field(_) {
+      picks.push(step.previous)
+      if step.also_after is some(pick) { picks.push(pick) }
+    }
+
+    followed = picks.map(pick => stages.size - 1 - Int(pick) % stages.size)
+    stages.push((step.job, followed))
+  }
+
+  stages
+}
+
+fn declare(stages: [(Job, List<Int>)], limit: SmallLimit) -> Rules<List<Word>, Source, Word> {
+  var rules = Rules<List<Word>, Source, Word>.new(limit), handles = List<Stage>()
+  for index, (job, followed) in stages {
+    earlier = followed.map(at => handles[at])
+    handles.push(match job {
+      :field(banned) => rules.field("field {index}", [row_lacks(_, banned)])
+      :check(banned) => rules.check(earlier[0], facts_lack(_, _, banned), earlier[1..])
+      :look_up(kind, origin, want) => {
+        need: Need = match want {
+          :present => :present("missing")
+          :absent => :absent("taken")
+          :either => :either
+        }
+
+        rules.look_up(earlier[0], kind, keys_from(_, _, origin), need, earlier[1..])
+      }
+    })
+  }
+
+  rules
+}
+
+table answer_for(reply: Reply) -> Answer<Word>? {
+  :found_a => :found(:a)
+  :found_b => :found(:b)
+  :found_c => :found(:c)
+  :missing => :missing
+  :failed  => :failed("down")
+  :silent  => none
+}
+
+fn field_name(stages: [(Job, List<Int>)], index: Int) -> Text {
+  if stages[index].1.first() is some(previous) {
+    field_name(stages, previous)
+  } else {
+    "field {index}"
+  }
+}
+
+fn follows(stages: [(Job, List<Int>)], later: Int, earlier: Int) -> Bool {
+  stages[later].1.any(at => at == earlier or follows(stages, at, earlier))
+}
+
+// Returns a row's verdict, and adds the questions that it needs to asked.
+fn model(
+  stages: [(Job, List<Int>)],
+  row: [Word],
+  world: World,
+  edit asked: Set<Lookup<Source>>,
+) -> Verdict<Source> {
+  var problems = List<Problem>(), gaps = List<Gap<Source>>()
+  var passed = Set<Int>(), facts = List<(Int, Word)>()
+  for index, (job, followed) in stages {
+    if not followed.all(at => passed.has(at)) { continue }
+    field = field_name(stages, index)
+    known = facts.filter(((at, _)) => follows(stages, index, at)).map(((_, fact)) => fact)
+    findings_before = problems.size + gaps.size
+    match job {
+      :field(banned) => if banned is some(word) and row.has(word) {
+        problems.push(Problem { field, message: "has {word}" })
+      }
+      :check(banned) => if known.has(banned) {
+        problems.push(Problem { field, message: "found {banned} in {known.size}" })
+      }
+      :look_up(kind, origin, want) => for word in (if origin == :row { row } else { known[..] }) {
+        lookup = Lookup { kind, key: "{word}" }
+        asked.add(lookup)
+        match answer_for(world[Int(kind)][Int(word)]) {
+          none => gaps.push(Gap { field, lookup, cause: :unanswered })
+          some(:failed(reason)) => gaps.push(Gap { field, lookup, cause: :failed(reason) })
+          some(:missing) => if want == :present {
+            problems.push(Problem { field, message: "missing", key: lookup.key })
+          }
+          some(:found(fact)) => {
+            facts.push((index, fact))
+            if want == :absent {
+              problems.push(Problem { field, message: "taken", key: lookup.key })
+            }
+          }
+        }
+      }
+    }
+
+    if problems.size + gaps.size == findings_before { passed.add(index) }
+  }
+
+  if problems.size > 0 { return :invalid(problems, gaps) }
+  if gaps.size > 0 { :unverifiable(gaps) } else { :valid }
+}
+
+// Runs a batch to its end. If is_slow, only one question is answered between rounds, in any order.
+fn compare(steps: [Step], rows: [List<Word>], world: World, limit: SmallLimit, is_slow: Bool) {
+  stages = plan(steps)
+  var batch = Batch.new(declare(stages, limit), copy rows)
+  var asked = Set<Lookup<Source>>(), open = List<Lookup<Source>>(), rounds = 0
+  loop {
+    if batch.next_round() is some(requests) {
+      rounds += 1
+      for request in requests {
+        expect 1 <= request.keys.size <= limit
+        for key in request.keys {
+          expect asked.add(Lookup { kind: request.kind, key })
+          open.push(Lookup { kind: request.kind, key })
+        }
+      }
+    }
+
+    if open.is_empty() { break }
+    for _ in 0..(if is_slow { 1 } else { open.size }) {
+      lookup = open.remove(Sim.below(open.size))
+      word = Word.from_name(lookup.key) else panic("every key is a Word")
+      if answer_for(world[Int(lookup.kind)][Int(word)]) is some(answer) {
+        batch.answer(lookup.kind, lookup.key, answer)
+      }
+    }
+  }
+
+  var needed = Set<Lookup<Source>>()
+  expect batch.finish() == rows.map(row => model(stages, row, world, edit needed))
+  expect asked == needed
+  expect is_slow or rounds <= steps.count(step => step.job is :look_up(_, _, _))
+}
+
+test "a batch asks exactly what the model needs, and reaches its verdicts" (
+  steps: Steps,
+  rows: Rows,
+  world: World,
+  limit: SmallLimit,
+  is_slow: Bool,
+) {
+  compare(steps, rows.map(row => row), world, limit, is_slow)
+}
+
+// Generated rules seldom go this deep, or join two fields after their lookups.
+const long_chain: List<Step> = [
+  Step { job: :look_up(:account, :row, :present), previous: 0, also_after: none },
+  Step { job: :field(:c), previous: 0, also_after: none },
+  Step { job: :look_up(:account, :row, :either), previous: 0, also_after: none },
+  Step { job: :look_up(:account, :facts, :either), previous: 0, also_after: 2 },
+  Step { job: :check(:c), previous: 0, also_after: none },
+  Step { job: :look_up(:region, :facts, :present), previous: 0, also_after: none },
+  Step { job: :look_up(:region, :facts, :absent), previous: 0, also_after: none },
+]
+
+test "so does a long chain, in every world of two keys" {
+  accounts: [Reply; 3] = [each(Reply.all), each(Reply.all), :found_a]
+  regions: [Reply; 3] = [each(Reply.all), each(Reply.all), :missing]
+  compare(long_chain, [[:a], [:b], [:a, :b], [:c], []], [accounts, regions], 2, each(false, true))
+}
