@@ -1,7 +1,7 @@
 // Takes a list of records through the rules, a round of lookups at a time.
 import ./ledger { Answer, AnswerError, Ledger, Lookup }
 import ./progress { Progress }
-import ./requests { Request, pack }
+import ./requests { Request, pack, times_requested }
 import ./rules { Rules }
 import ./verdict { Verdict }
 
@@ -11,6 +11,7 @@ pub unique type Batch<Record: Owned, Kind: Key + Copy + Owned, Fact: Owned> {
   records: List<Progress<Record, Kind, Fact>>,
   ledger: Ledger<Kind, Fact>,
 }
+  claim every pub method { @ledger.continues(old @ledger) }
 
 pub fn Batch.new(
   take rules: Rules<Record, Kind, Fact>,
@@ -25,6 +26,13 @@ pub fn Batch.new(
 // none if there's nothing new to ask. It visits every record, so answer as much of a round as you
 // can before you call it again.
 pub fn Batch.next_round(edit self) -> List<Request<Kind>>? {
+  // A question is returned only by the call that first enters it in the ledger, and only once.
+  claim every lookup: Lookup<Kind> {
+    times_requested(result else [], lookup) == @ledger.times_asked_since(old @ledger, lookup)
+  }
+
+  claim every request in result else [] { @rules.limits.allows(request) }
+
   needed = @advance()
   fresh = @ledger.ask(needed)
   if fresh.is_empty() { none } else { pack(fresh, @rules.limits) }

@@ -34,6 +34,16 @@ internal fn Ledger.answer_to(self, lookup: Lookup<Kind>) -> read Answer<Fact>? {
 
 // Returns those of the lookups that haven't been asked, once each, and records that they now have.
 internal fn Ledger.ask(edit self, needed: [Lookup<Kind>]) -> List<Lookup<Kind>> {
+  claim every lookup: Lookup<Kind> {
+    @was_asked(lookup) == ((old self).was_asked(lookup) or needed.has(lookup))
+  }
+
+  claim every lookup: Lookup<Kind> {
+    result.count_of(lookup) == @times_asked_since(old self, lookup)
+  }
+
+  claim every lookup: Lookup<Kind> { identical(@answer_to(lookup), (old self).answer_to(lookup)) }
+
   var fresh = List<Lookup<Kind>>()
   for lookup in needed {
     if not @was_asked(lookup) {
@@ -51,6 +61,36 @@ internal fn Ledger.expect_open(self, lookup: Lookup<Kind>) {
 }
 
 internal fn Ledger.record(edit self, lookup: Lookup<Kind>, take answer: Answer<Fact>) {
+  claim succeeds == ((old self).was_asked(lookup) and (old self).answer_to(lookup) is none)
+  claim if succeeds {
+    identical(@answer_to(lookup), some(old answer))
+  } else {
+    identical(self, old self)
+  }
+
+  claim every other: Lookup<Kind> { @was_asked(other) == (old self).was_asked(other) }
+  claim every other: Lookup<Kind> {
+    other == lookup or identical(@answer_to(other), (old self).answer_to(other))
+  }
+
   @expect_open(lookup)
   @entries[lookup] = some(answer)
+}
+
+internal spec fn Ledger.times_asked_since(
+  self,
+  before: Ledger<Kind, Fact>,
+  lookup: Lookup<Kind>,
+) -> Int {
+  if @was_asked(lookup) and not before.was_asked(lookup) { 1 } else { 0 }
+}
+
+// No question has been forgotten, and no answer has changed.
+internal spec fn Ledger.continues(self, before: Ledger<Kind, Fact>) -> Bool {
+  every lookup: Lookup<Kind> {
+    (if before.was_asked(lookup) { @was_asked(lookup) })
+      and if before.answer_to(lookup) is not none {
+        identical(@answer_to(lookup), before.answer_to(lookup))
+      }
+  }
 }
