@@ -11,6 +11,7 @@ pub unique type Batch<Record: Owned, Kind: Key + Copy + Owned, Fact: Owned> {
   records: List<Progress<Record, Kind, Fact>>,
   ledger: Ledger<Kind, Fact>,
 }
+  claim every progress in @records { progress.is_sound(@rules, @ledger) }
   claim every pub method { @ledger.continues(old @ledger) }
 
 pub fn Batch.new(
@@ -32,6 +33,11 @@ pub fn Batch.next_round(edit self) -> List<Request<Kind>>? {
   }
 
   claim every request in result else [] { @rules.limits.allows(request) }
+
+  // Nothing is asked on behalf of a field that failed its local checks.
+  claim every lookup: Lookup<Kind> {
+    if times_requested(result else [], lookup) > 0 { @has_reason_to_ask(lookup) }
+  }
 
   needed = @advance()
   fresh = @ledger.ask(needed)
@@ -89,7 +95,14 @@ pub fn Batch.finish(take self) -> List<Verdict<Kind>> {
 
 // Returns the lookups of the stages that ran. They may repeat, or have been asked before.
 fn Batch.advance(edit self) -> List<Lookup<Kind>> {
+  claim every lookup in result { @has_reason_to_ask(lookup) }
+  claim identical(@ledger, old @ledger)
+
   var needed = List<Lookup<Kind>>()
   for edit progress in @records { progress.advance(@rules, @ledger, edit needed) }
   needed
+}
+
+spec fn Batch.has_reason_to_ask(self, lookup: Lookup<Kind>) -> Bool {
+  any progress in @records { progress.has_reason_to_ask(lookup, @rules) }
 }

@@ -1,17 +1,17 @@
 // How far one record has got through the rules.
 import ./ledger { Ledger, Lookup }
-import ./rules { Found, Rule, Rules }
+import ./rules { Found, Need, Rule, Rules }
 import ./verdict { Gap, Problem, Verdict, judge }
 
 // What a stage's function returned. Whether a lookup passed isn't kept here, but is read from the
 // ledger, so an answer takes effect for every record whenever it arrives.
 internal type Outcome<Kind: Key + Copy + Owned> =
   | not_run
-  | checked(List<Text>)  // The messages of the checks that failed.
+  | checked(List<Problem>)
   | needs(List<Lookup<Kind>>)
 
 internal type Progress<Record: Owned, Kind: Key + Copy + Owned, Fact: Owned> {
-  record: Record,
+  internal readonly record: Record,
   internal readonly outcomes: List<Outcome<Kind>>,  // One for each stage.
 }
 
@@ -27,7 +27,19 @@ internal fn Progress.advance(
   ledger: Ledger<Kind, Fact>,
   edit needed: List<Lookup<Kind>>,
 ) {
+  proved require @is_sound(rules, ledger)
+
+  claim @is_sound(rules, ledger) and identical(@record, old @record)
+  claim every lookup in needed {
+    (old needed).has(lookup) or @has_reason_to_ask(lookup, rules)
+  }
+
   for index, rule in rules.stages {
+    invariant @is_sound(rules, ledger) and identical(@record, old @record)
+    invariant every lookup in needed {
+      (old needed).has(lookup) or @has_reason_to_ask(lookup, rules)
+    }
+
     if @outcomes[index] is :not_run and @is_ready(rule, rules, ledger) {
       outcome = @run(rule, rules, ledger)
       if outcome is :needs(lookups) { needed.extend(lookups) }
@@ -42,6 +54,11 @@ fn Progress.is_ready(
   rules: Rules<Record, Kind, Fact>,
   ledger: Ledger<Kind, Fact>,
 ) -> Bool {
+  proved require @is_sound(rules, ledger)
+    and every earlier in rule.after { earlier < rules.stages.size }
+
+  claim result == every earlier in rule.after { @passed(earlier, rules, ledger) }
+
   // The latest stage is the likeliest not to have passed.
   for _, earlier in reverse rule.after {
     if not has_passed(rules.stages[earlier], @outcomes[earlier], ledger) { return false }
@@ -56,18 +73,20 @@ fn Progress.run(
   rules: Rules<Record, Kind, Fact>,
   ledger: Ledger<Kind, Fact>,
 ) -> Outcome<Kind> {
+  claim is_outcome_of(rule, @record, result)
+
   match rule.work {
-    :local(checks) => :checked(checks.filter_map(check => check(@record)))
+    :local(checks) => :checked(checks.filter_map(check => Problem {
+      field: check.field,
+      message: try check.run(@record),
+    }))
     :lookup(kind, keys, _) => {
       :needs(keys(@record, @facts_for(rule, rules, ledger)).map(key => Lookup { kind, key }))
     }
     :check(check) => {
+      complaint = check(@record, @facts_for(rule, rules, ledger))
       :checked(
-        if check(@record, @facts_for(rule, rules, ledger)) is some(message) {
-          [message]
-        } else {
-          []
-        }
+        if complaint is some(message) { [Problem { field: rule.field, message }] } else { [] }
       )
     }
   }
@@ -100,8 +119,10 @@ fn has_passed<Record: Owned, Kind: Key + Copy + Owned, Fact: Owned>(
   outcome: Outcome<Kind>,
   ledger: Ledger<Kind, Fact>,
 ) -> Bool {
+  claim result == is_pass(rule, outcome, ledger)
+
   match (outcome, rule.work) {
-    (:checked(messages), _) => messages.is_empty()
+    (:checked(problems), _) => problems.is_empty()
     (:needs(lookups), :lookup(_, _, need)) => {
       lookups.all(lookup => judge(need, ledger.answer_to(lookup)) is :met)
     }
@@ -119,10 +140,7 @@ internal fn Progress.verdict(
   var problems = List<Problem>(), gaps = List<Gap<Kind>>()
   for index, rule in rules.stages {
     field = rule.field
-    if @outcomes[index] is :checked(messages) {
-      for message in messages { problems.push(Problem { field, message }) }
-    }
-
+    if @outcomes[index] is :checked(found) { problems.extend(found) }
     if @outcomes[index] is :needs(lookups) and rule.work is :lookup(_, _, need) {
       for lookup in lookups {
         match judge(need, ledger.answer_to(lookup)) {
@@ -135,4 +153,92 @@ internal fn Progress.verdict(
   }
 
   Verdict.of_findings(problems, gaps)
+}
+
+// The claims are written in terms of the definitions below, which share no code with what's above.
+
+spec fn is_outcome_of<Record: Owned, Kind: Key + Copy + Owned, Fact: Owned>(
+  rule: Rule<Record, Kind, Fact>,
+  record: Record,
+  outcome: Outcome<Kind>,
+) -> Bool {
+  match rule.work {
+    :local(checks) => outcome is :checked(problems)
+      and problems.is_empty() == every check in checks { check.run(record) is none }
+    :lookup(kind, _, _) => outcome is :needs(lookups)
+      and every lookup in lookups { lookup.kind == kind }
+    :check(_) => outcome is :checked(_)
+  }
+}
+
+spec fn is_met<Kind: Key + Copy + Owned, Fact: Owned>(
+  need: Need,
+  lookup: Lookup<Kind>,
+  ledger: Ledger<Kind, Fact>,
+) -> Bool {
+  (ledger.answer_to(lookup) is some(:found(_)) and need is not :absent(_))
+    or (ledger.answer_to(lookup) is some(:missing) and need is not :present(_))
+}
+
+spec fn is_pass<Record: Owned, Kind: Key + Copy + Owned, Fact: Owned>(
+  rule: Rule<Record, Kind, Fact>,
+  outcome: Outcome<Kind>,
+  ledger: Ledger<Kind, Fact>,
+) -> Bool {
+  match outcome {
+    :not_run => false
+    :checked(problems) => problems.is_empty()
+    :needs(lookups) => rule.work is :lookup(_, _, need)
+      and every lookup in lookups { is_met(need, lookup, ledger) }
+  }
+}
+
+spec fn Progress.passed(
+  self,
+  index: Int,
+  rules: Rules<Record, Kind, Fact>,
+  ledger: Ledger<Kind, Fact>,
+) -> Bool {
+  0 <= index < @outcomes.size
+    and index < rules.stages.size
+    and is_pass(rules.stages[index], @outcomes[index], ledger)
+}
+
+// A stage has run only if all those that it follows have passed.
+internal spec fn Progress.is_sound(
+  self,
+  rules: Rules<Record, Kind, Fact>,
+  ledger: Ledger<Kind, Fact>,
+) -> Bool {
+  @outcomes.size == rules.stages.size and every index, rule in rules.stages {
+    if @outcomes[index] is not :not_run {
+      is_outcome_of(rule, @record, @outcomes[index])
+        and every earlier in rule.after { @passed(earlier, rules, ledger) }
+    }
+  }
+}
+
+spec fn passes_local_checks<Record: Owned, Kind: Key + Copy + Owned, Fact: Owned>(
+  record: Record,
+  field: Str,
+  rules: Rules<Record, Kind, Fact>,
+) -> Bool {
+  every rule in rules.stages {
+    if rule.field == field and rule.work is :local(checks) {
+      every check in checks { check.run(record) is none }
+    }
+  }
+}
+
+// One of this record's stages needs the lookup, and that stage's field passes its local checks.
+internal spec fn Progress.has_reason_to_ask(
+  self,
+  lookup: Lookup<Kind>,
+  rules: Rules<Record, Kind, Fact>,
+) -> Bool {
+  @outcomes.size == rules.stages.size and any index, rule in rules.stages {
+    @outcomes[index] is :needs(lookups)
+      and lookups.has(lookup)
+      and passes_local_checks(@record, rule.field, rules)
+  }
 }

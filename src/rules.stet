@@ -25,8 +25,11 @@ DuplicateField is Shown {
   fn text(self) -> Text { "the field {@name} is already declared" }
 }
 
+// The prover can't follow calls of a list of bare functions, so keep this a record of two fields.
+internal data LocalCheck<Record: Owned> { field: Text, run: fn(Record) -> Text? }
+
 internal type Work<Record: Owned, Kind: Key + Copy + Owned, Fact: Owned> =
-  | local(List<fn(Record) -> Text?>)
+  | local(List<LocalCheck<Record>>)
   | lookup(Kind, fn(Record, [Found<Kind, Fact>]) -> List<Text>, Need)
   | check(fn(Record, [Found<Kind, Fact>]) -> Text?)
 
@@ -41,6 +44,18 @@ pub type Rules<Record: Owned, Kind: Key + Copy + Owned, Fact: Owned> {
   internal readonly stages: List<Rule<Record, Kind, Fact>>,
   internal readonly limits: Limits<Kind>,
 }
+  claim every index, rule in @stages {
+    every earlier in rule.after { earlier < index }
+  }
+
+  // Every other stage of a field follows that field's local checks.
+  claim every index, rule in @stages {
+    every first, other in @stages {
+      if other.work is :local(_) and other.field == rule.field and first != index {
+        rule.after.has(first)
+      }
+    }
+  }
 
 // No request will have more than max_keys keys, unless its kind is given a limit of its own.
 pub fn Rules.new(max_keys: MaxKeys) -> Rules<Record, Kind, Fact> {
@@ -56,7 +71,10 @@ pub fn Rules.set_max_keys(edit self, kind: Kind, max_keys: MaxKeys) {
 pub fn Rules.field(edit self, name: Str, take checks: List<fn(Record) -> Text?> = []) -> Stage
     fails DuplicateField {
   if @stages.any(rule => rule.field == name) { fail DuplicateField { name } }
-  @stages.push(Rule { field: name, after: [], work: :local(checks) })
+
+  var local = List<LocalCheck<Record>>()
+  for run in take checks { local.push(LocalCheck { field: name, run }) }
+  @stages.push(Rule { field: name, after: [], work: :local(local) })
   Stage { index: @stages.size - 1 }
 }
 
@@ -93,11 +111,20 @@ fn Rules.add(
   also_after: [Stage],
   take work: Work<Record, Kind, Fact>,
 ) -> Stage {
+  proved require work is not :local(_)
+
   followed = [previous] + also_after
   if followed.any(stage => stage.index >= @stages.size) { panic("a Stage is from other Rules") }
 
   var after = List<Size>()
   for index in 0..@stages.size {
+    invariant every earlier in 0..index {
+      if earlier == previous.index or @stages[previous.index].after.has(earlier) {
+        after.has(earlier)
+      }
+    }
+
+    prove followed[0] == previous
     if followed.any(stage => stage.index == index or @stages[stage.index].after.has(index)) {
       after.push(index)
     }
