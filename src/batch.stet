@@ -89,14 +89,23 @@ pub fn Batch.answer_failed(edit self, request: Request<Kind>, reason: Str) fails
 // time, as at a deadline, and each lookup that's still needed then becomes a gap.
 pub fn Batch.finish(take self) -> List<Verdict<Kind>> {
   var batch = take self
-  _ = batch.advance()
-  batch.records.map(progress => progress.verdict(batch.rules, batch.ledger))
+  batch.conclude()
+}
+
+// This is apart from `finish` so that its claims can name the batch's final state.
+fn Batch.conclude(edit self) -> List<Verdict<Kind>> {
+  claim identical(@ledger, old @ledger) and result.size == @records.size
+  claim every at, progress in @records { progress.deserves(result[at], @rules, @ledger) }
+
+  _ = @advance()
+  @records.map(progress => progress.verdict(@rules, @ledger))
 }
 
 // Returns the lookups of the stages that ran. They may repeat, or have been asked before.
 fn Batch.advance(edit self) -> List<Lookup<Kind>> {
   claim every lookup in result { @has_reason_to_ask(lookup) }
   claim identical(@ledger, old @ledger)
+  claim every progress in @records { progress.is_advanced(@rules.stages.size, @rules, @ledger) }
 
   var needed = List<Lookup<Kind>>()
   for edit progress in @records { progress.advance(@rules, @ledger, edit needed) }

@@ -30,12 +30,14 @@ internal fn Progress.advance(
   proved require @is_sound(rules, ledger)
 
   claim @is_sound(rules, ledger) and identical(@record, old @record)
+  claim @is_advanced(rules.stages.size, rules, ledger)
   claim every lookup in needed {
     (old needed).has(lookup) or @has_reason_to_ask(lookup, rules)
   }
 
   for index, rule in rules.stages {
     invariant @is_sound(rules, ledger) and identical(@record, old @record)
+    invariant @is_advanced(index, rules, ledger)
     invariant every lookup in needed {
       (old needed).has(lookup) or @has_reason_to_ask(lookup, rules)
     }
@@ -130,29 +132,58 @@ fn has_passed<Record: Owned, Kind: Key + Copy + Owned, Fact: Owned>(
   }
 }
 
-// Call this only after `advance`, with the same ledger. A stage that hasn't run is then held up by
-// an earlier one, whose problem or gap is in the verdict.
+// A stage that hasn't run adds nothing. It's held up by an earlier one, whose problem or gap is in
+// the verdict.
 internal fn Progress.verdict(
   self,
   rules: Rules<Record, Kind, Fact>,
   ledger: Ledger<Kind, Fact>,
 ) -> Verdict<Kind> {
+  proved require @is_sound(rules, ledger) and @is_advanced(rules.stages.size, rules, ledger)
+
+  claim @deserves(result, rules, ledger)
+
   var problems = List<Problem>(), gaps = List<Gap<Kind>>()
   for index, rule in rules.stages {
-    field = rule.field
-    if @outcomes[index] is :checked(found) { problems.extend(found) }
-    if @outcomes[index] is :needs(lookups) and rule.work is :lookup(_, _, need) {
-      for lookup in lookups {
-        match judge(need, ledger.answer_to(lookup)) {
-          :met => {}
-          :unmet(message) => problems.push(Problem { field, message, key: lookup.key })
-          :unknown(cause) => gaps.push(Gap { field, lookup, cause })
-        }
-      }
-    }
+    invariant (problems.is_empty() and gaps.is_empty())
+      == every done in 0..index { @passed(done, rules, ledger) }
+    invariant problems.is_empty()
+      == every done in 0..index { not is_failure(rules.stages[done], @outcomes[done], ledger) }
+    invariant every problem in problems { @has_evidence_of(problem, rules, ledger) }
+
+    add_findings(rule, @outcomes[index], ledger, edit problems, edit gaps)
   }
 
   Verdict.of_findings(problems, gaps)
+}
+
+fn add_findings<Record: Owned, Kind: Key + Copy + Owned, Fact: Owned>(
+  rule: Rule<Record, Kind, Fact>,
+  outcome: Outcome<Kind>,
+  ledger: Ledger<Kind, Fact>,
+  edit problems: List<Problem>,
+  edit gaps: List<Gap<Kind>>,
+) {
+  proved require outcome is not :needs(_) or rule.work is :lookup(_, _, _)
+
+  claim problems.size >= old problems.size and gaps.size >= old gaps.size
+  claim (problems.size > old problems.size) == is_failure(rule, outcome, ledger)
+  claim (problems.size == old problems.size and gaps.size == old gaps.size)
+    == (outcome is :not_run or is_pass(rule, outcome, ledger))
+  claim every problem in problems {
+    (old problems).has(problem) or is_evidence_of(problem, rule, outcome, ledger)
+  }
+
+  if outcome is :checked(found) { problems.extend(found) }
+  if outcome is :needs(lookups) and rule.work is :lookup(_, _, need) {
+    for lookup in lookups {
+      match judge(need, ledger.answer_to(lookup)) {
+        :met => {}
+        :unmet(message) => problems.push(Problem { field: rule.field, message, key: lookup.key })
+        :unknown(cause) => gaps.push(Gap { field: rule.field, lookup, cause })
+      }
+    }
+  }
 }
 
 // The claims are written in terms of the definitions below, which share no code with what's above.
@@ -241,4 +272,83 @@ internal spec fn Progress.has_reason_to_ask(
       and lookups.has(lookup)
       and passes_local_checks(@record, rule.field, rules)
   }
+}
+
+// Each of the first count stages has run, unless one that it follows hasn't passed.
+internal spec fn Progress.is_advanced(
+  self,
+  count: Int,
+  rules: Rules<Record, Kind, Fact>,
+  ledger: Ledger<Kind, Fact>,
+) -> Bool {
+  @outcomes.size == rules.stages.size and every index, rule in rules.stages {
+    if index < count and @outcomes[index] is :not_run {
+      any earlier in rule.after { not @passed(earlier, rules, ledger) }
+    }
+  }
+}
+
+spec fn is_disproved<Kind: Key + Copy + Owned, Fact: Owned>(
+  need: Need,
+  lookup: Lookup<Kind>,
+  ledger: Ledger<Kind, Fact>,
+) -> Bool {
+  (ledger.answer_to(lookup) is some(:found(_)) and need is :absent(_))
+    or (ledger.answer_to(lookup) is some(:missing) and need is :present(_))
+}
+
+spec fn is_failure<Record: Owned, Kind: Key + Copy + Owned, Fact: Owned>(
+  rule: Rule<Record, Kind, Fact>,
+  outcome: Outcome<Kind>,
+  ledger: Ledger<Kind, Fact>,
+) -> Bool {
+  match outcome {
+    :not_run => false
+    :checked(problems) => not problems.is_empty()
+    :needs(lookups) => rule.work is :lookup(_, _, need)
+      and any lookup in lookups { is_disproved(need, lookup, ledger) }
+  }
+}
+
+spec fn is_evidence_of<Record: Owned, Kind: Key + Copy + Owned, Fact: Owned>(
+  problem: Problem,
+  rule: Rule<Record, Kind, Fact>,
+  outcome: Outcome<Kind>,
+  ledger: Ledger<Kind, Fact>,
+) -> Bool {
+  match outcome {
+    :not_run => false
+    :checked(problems) => problems.has(problem)
+    :needs(lookups) => rule.work is :lookup(_, _, need) and any lookup in lookups {
+      problem.key == lookup.key and is_disproved(need, lookup, ledger)
+    }
+  }
+}
+
+spec fn Progress.has_evidence_of(
+  self,
+  problem: Problem,
+  rules: Rules<Record, Kind, Fact>,
+  ledger: Ledger<Kind, Fact>,
+) -> Bool {
+  @outcomes.size == rules.stages.size
+    and any index, rule in rules.stages { is_evidence_of(problem, rule, @outcomes[index], ledger) }
+}
+
+// A record is valid exactly when every stage passed, and invalid exactly when a check or a
+// completed lookup failed it. Each of its problems comes from one of those.
+internal spec fn Progress.deserves(
+  self,
+  verdict: Verdict<Kind>,
+  rules: Rules<Record, Kind, Fact>,
+  ledger: Ledger<Kind, Fact>,
+) -> Bool {
+  @outcomes.size == rules.stages.size
+    and (verdict is :valid)
+      == (every index in 0..rules.stages.size { @passed(index, rules, ledger) })
+    and (verdict is :invalid(_, _))
+      == (any index, rule in rules.stages { is_failure(rule, @outcomes[index], ledger) })
+    and if verdict is :invalid(problems, _) {
+      every problem in problems { @has_evidence_of(problem, rules, ledger) }
+    }
 }
