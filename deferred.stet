@@ -7,6 +7,8 @@
 
 pub module
 
+must only panic explicitly
+
 import ./src/batch
 import ./src/ledger
 import ./src/requests

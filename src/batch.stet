@@ -12,12 +12,21 @@ pub unique type Batch<Record: Owned, Kind: Key + Copy + Owned, Fact: Owned> {
   ledger: Ledger<Kind, Fact>,
 }
   claim every progress in @records { progress.is_sound(@rules, @ledger) }
-  claim every pub method { @ledger.continues(old @ledger) }
+  claim every method { @ledger.continues(old @ledger) }
+  claim every method {
+    identical(@rules, old @rules)
+      and @records.size == old @records.size
+      and every at, progress in @records { identical(progress.record, (old @records)[at].record) }
+  }
 
 pub fn Batch.new(
   take rules: Rules<Record, Kind, Fact>,
   take records: List<Record>,
 ) -> Batch<Record, Kind, Fact> {
+  claim identical(result.rules, old rules) and result.records.size == old records.size
+  claim every at, progress in result.records { identical(progress.record, (old records)[at]) }
+  claim every lookup: Lookup<Kind> { not result.ledger.was_asked(lookup) }
+
   var started = List<Progress<Record, Kind, Fact>>()
   for record in take records { started.push(Progress.new(record, rules.stages.size)) }
   Batch { rules, records: started, ledger: Ledger.new() }
@@ -46,6 +55,14 @@ pub fn Batch.next_round(edit self) -> List<Request<Kind>>? {
 
 // Answers one key of a request, from this round or an earlier one.
 pub fn Batch.answer(edit self, kind: Kind, key: Str, take answer: Answer<Fact>) fails AnswerError {
+  claim every lookup: Lookup<Kind> {
+    if succeeds and lookup.kind == kind and lookup.key == key {
+      identical(@ledger.answer_to(lookup), some(old answer))
+    } else {
+      identical(@ledger.answer_to(lookup), (old @ledger).answer_to(lookup))
+    }
+  }
+
   @ledger.record(Lookup { kind, key }, answer)
 }
 
@@ -54,6 +71,9 @@ pub fn Batch.answer(edit self, kind: Kind, key: Str, take answer: Answer<Fact>) 
 // short. If it fails, nothing is recorded.
 pub fn Batch.answer_exhaustively(edit self, request: Request<Kind>, take found: Map<Text, Fact>)
     fails AnswerError {
+  // Nothing is recorded as missing unless it was in the request, and not in the reply.
+  claim @has_only_missed(old @ledger, request, old found)
+
   keys = Set.of(request.keys)
 
   // A source that respells a key, as "ann" for "Ann", would otherwise make it look absent.
@@ -65,6 +85,12 @@ pub fn Batch.answer_exhaustively(edit self, request: Request<Kind>, take found: 
 
   var facts = take found
   for key in keys {
+    invariant every other: Text {
+      if _rest.has(other) { facts.has(other) == (old found).has(other) }
+    }
+
+    invariant @has_only_missed(old @ledger, request, old found)
+
     @answer(
       request.kind,
       key,
@@ -75,6 +101,12 @@ pub fn Batch.answer_exhaustively(edit self, request: Request<Kind>, take found: 
 
 // Records why a request couldn't be completed. Any of its keys that have answers keep them.
 pub fn Batch.answer_failed(edit self, request: Request<Kind>, reason: Str) fails AnswerError {
+  // A failure is never recorded as anything else.
+  claim every lookup: Lookup<Kind> {
+    identical(@ledger.answer_to(lookup), (old @ledger).answer_to(lookup))
+      or @ledger.answer_to(lookup) is some(:failed(_))
+  }
+
   lookups = request.keys.map(key => Lookup { kind: request.kind, key })
   for lookup in lookups {
     if not @ledger.was_asked(lookup) { fail AnswerError.not_asked(lookup.key) }
@@ -114,4 +146,17 @@ fn Batch.advance(edit self) -> List<Lookup<Kind>> {
 
 spec fn Batch.has_reason_to_ask(self, lookup: Lookup<Kind>) -> Bool {
   any progress in @records { progress.has_reason_to_ask(lookup, @rules) }
+}
+
+spec fn Batch.has_only_missed(
+  self,
+  before: Ledger<Kind, Fact>,
+  request: Request<Kind>,
+  found: Map<Text, Fact>,
+) -> Bool {
+  every lookup: Lookup<Kind> {
+    if @ledger.answer_to(lookup) is some(:missing) and before.answer_to(lookup) is none {
+      lookup.kind == request.kind and request.keys.has(lookup.key) and not found.has(lookup.key)
+    }
+  }
 }

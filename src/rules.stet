@@ -59,10 +59,16 @@ pub type Rules<Record: Owned, Kind: Key + Copy + Owned, Fact: Owned> {
 
 // No request will have more than max_keys keys, unless its kind is given a limit of its own.
 pub fn Rules.new(max_keys: MaxKeys) -> Rules<Record, Kind, Fact> {
+  claim result.stages.is_empty()
+    and result.limits.usual == max_keys
+    and result.limits.by_kind.is_empty()
+
   Rules { stages: [], limits: Limits { usual: max_keys, by_kind: Map() } }
 }
 
 pub fn Rules.set_max_keys(edit self, kind: Kind, max_keys: MaxKeys) {
+  claim @limits.by_kind.get(kind) == max_keys
+
   @limits.by_kind[kind] = max_keys
 }
 
@@ -70,10 +76,22 @@ pub fn Rules.set_max_keys(edit self, kind: Kind, max_keys: MaxKeys) {
 // wrong, or none, and all of them are run.
 pub fn Rules.field(edit self, name: Str, take checks: List<fn(Record) -> Text?> = []) -> Stage
     fails DuplicateField {
+  claim fails == (old @stages).any(rule => rule.field == name)
+  claim if succeeds {
+    @has_added(result, old self)
+      and @stages[result.index].field == name
+      and @stages[result.index].work is :local(kept)
+      and kept.size == old checks.size
+  }
+
+  tested claim if succeeds and @stages[result.index].work is :local(kept) {
+    identical(kept.map(check => check.run), old checks)
+  }
+
   if @stages.any(rule => rule.field == name) { fail DuplicateField { name } }
 
   var local = List<LocalCheck<Record>>()
-  for run in take checks { local.push(LocalCheck { field: name, run }) }
+  for run in checks { local.push(LocalCheck { field: name, run }) }
   @stages.push(Rule { field: name, after: [], work: :local(local) })
   Stage { index: @stages.size - 1 }
 }
@@ -91,6 +109,9 @@ pub fn Rules.look_up(
   take need: Need,
   also_after: [Stage] = [],
 ) -> Stage {
+  claim @has_added(result, old self) and @follows(result, previous, also_after)
+  claim identical(@stages[result.index].work, :lookup(kind, old keys, old need))
+
   @add(previous, also_after, :lookup(kind, keys, need))
 }
 
@@ -102,6 +123,9 @@ pub fn Rules.check(
   take check: fn(Record, [Found<Kind, Fact>]) -> Text?,
   also_after: [Stage] = [],
 ) -> Stage {
+  claim @has_added(result, old self) and @follows(result, previous, also_after)
+  claim identical(@stages[result.index].work, :check(old check))
+
   @add(previous, also_after, :check(check))
 }
 
@@ -112,6 +136,9 @@ fn Rules.add(
   take work: Work<Record, Kind, Fact>,
 ) -> Stage {
   proved require work is not :local(_)
+
+  claim @has_added(result, old self) and @follows(result, previous, also_after)
+  claim identical(@stages[result.index].work, old work)
 
   followed = [previous] + also_after
   if followed.any(stage => stage.index >= @stages.size) { panic("a Stage is from other Rules") }
@@ -124,6 +151,10 @@ fn Rules.add(
       }
     }
 
+    invariant every stage in followed {
+      if stage.index < index { after.has(stage.index) }
+    }
+
     prove followed[0] == previous
     if followed.any(stage => stage.index == index or @stages[stage.index].after.has(index)) {
       after.push(index)
@@ -132,4 +163,18 @@ fn Rules.add(
 
   @stages.push(Rule { field: @stages[previous.index].field, after, work })
   Stage { index: @stages.size - 1 }
+}
+
+spec fn Rules.has_added(self, stage: Stage, before: Rules<Record, Kind, Fact>) -> Bool {
+  stage.index == before.stages.size
+    and @stages.size == stage.index + 1
+    and identical(@stages[..stage.index], before.stages[..])
+    and identical(@limits, before.limits)
+}
+
+spec fn Rules.follows(self, stage: Stage, previous: Stage, also_after: [Stage]) -> Bool {
+  previous.index < stage.index < @stages.size
+    and @stages[stage.index].field == @stages[previous.index].field
+    and @stages[stage.index].after.has(previous.index)
+    and every other in also_after { @stages[stage.index].after.has(other.index) }
 }

@@ -1,0 +1,177 @@
+// The terms that progress.stet's claims are written in. They mustn't call the code that they judge,
+// or one slip would change both.
+part of progress
+
+spec fn is_outcome_of<Record: Owned, Kind: Key + Copy + Owned, Fact: Owned>(
+  rule: Rule<Record, Kind, Fact>,
+  record: Record,
+  outcome: Outcome<Kind>,
+) -> Bool {
+  match rule.work {
+    :local(checks) => outcome is :checked(problems)
+      and problems.is_empty() == every check in checks { check.run(record) is none }
+    :lookup(kind, _, _) => outcome is :needs(lookups)
+      and every lookup in lookups { lookup.kind == kind }
+    :check(_) => outcome is :checked(_)
+  }
+}
+
+spec fn is_met<Kind: Key + Copy + Owned, Fact: Owned>(
+  need: Need,
+  lookup: Lookup<Kind>,
+  ledger: Ledger<Kind, Fact>,
+) -> Bool {
+  (ledger.answer_to(lookup) is some(:found(_)) and need is not :absent(_))
+    or (ledger.answer_to(lookup) is some(:missing) and need is not :present(_))
+}
+
+spec fn is_pass<Record: Owned, Kind: Key + Copy + Owned, Fact: Owned>(
+  rule: Rule<Record, Kind, Fact>,
+  outcome: Outcome<Kind>,
+  ledger: Ledger<Kind, Fact>,
+) -> Bool {
+  match outcome {
+    :not_run => false
+    :checked(problems) => problems.is_empty()
+    :needs(lookups) => rule.work is :lookup(_, _, need)
+      and every lookup in lookups { is_met(need, lookup, ledger) }
+  }
+}
+
+spec fn Progress.passed(
+  self,
+  index: Int,
+  rules: Rules<Record, Kind, Fact>,
+  ledger: Ledger<Kind, Fact>,
+) -> Bool {
+  0 <= index < @outcomes.size
+    and index < rules.stages.size
+    and is_pass(rules.stages[index], @outcomes[index], ledger)
+}
+
+// A stage has run only if all those that it follows have passed.
+internal spec fn Progress.is_sound(
+  self,
+  rules: Rules<Record, Kind, Fact>,
+  ledger: Ledger<Kind, Fact>,
+) -> Bool {
+  @outcomes.size == rules.stages.size and every index, rule in rules.stages {
+    if @outcomes[index] is not :not_run {
+      is_outcome_of(rule, @record, @outcomes[index])
+        and every earlier in rule.after { @passed(earlier, rules, ledger) }
+    }
+  }
+}
+
+spec fn passes_local_checks<Record: Owned, Kind: Key + Copy + Owned, Fact: Owned>(
+  record: Record,
+  field: Str,
+  rules: Rules<Record, Kind, Fact>,
+) -> Bool {
+  every rule in rules.stages {
+    if rule.field == field and rule.work is :local(checks) {
+      every check in checks { check.run(record) is none }
+    }
+  }
+}
+
+// One of this record's stages needs the lookup, and that stage's field passes its local checks.
+internal spec fn Progress.has_reason_to_ask(
+  self,
+  lookup: Lookup<Kind>,
+  rules: Rules<Record, Kind, Fact>,
+) -> Bool {
+  @outcomes.size == rules.stages.size and any index, rule in rules.stages {
+    @outcomes[index] is :needs(lookups)
+      and lookups.has(lookup)
+      and passes_local_checks(@record, rule.field, rules)
+  }
+}
+
+// Each of the first count stages has run, unless one that it follows hasn't passed.
+internal spec fn Progress.is_advanced(
+  self,
+  count: Int,
+  rules: Rules<Record, Kind, Fact>,
+  ledger: Ledger<Kind, Fact>,
+) -> Bool {
+  @outcomes.size == rules.stages.size and every index, rule in rules.stages {
+    if index < count and @outcomes[index] is :not_run {
+      any earlier in rule.after { not @passed(earlier, rules, ledger) }
+    }
+  }
+}
+
+spec fn is_disproved<Kind: Key + Copy + Owned, Fact: Owned>(
+  need: Need,
+  lookup: Lookup<Kind>,
+  ledger: Ledger<Kind, Fact>,
+) -> Bool {
+  (ledger.answer_to(lookup) is some(:found(_)) and need is :absent(_))
+    or (ledger.answer_to(lookup) is some(:missing) and need is :present(_))
+}
+
+spec fn is_failure<Record: Owned, Kind: Key + Copy + Owned, Fact: Owned>(
+  rule: Rule<Record, Kind, Fact>,
+  outcome: Outcome<Kind>,
+  ledger: Ledger<Kind, Fact>,
+) -> Bool {
+  match outcome {
+    :not_run => false
+    :checked(problems) => not problems.is_empty()
+    :needs(lookups) => rule.work is :lookup(_, _, need)
+      and any lookup in lookups { is_disproved(need, lookup, ledger) }
+  }
+}
+
+spec fn is_evidence_of<Record: Owned, Kind: Key + Copy + Owned, Fact: Owned>(
+  problem: Problem,
+  rule: Rule<Record, Kind, Fact>,
+  outcome: Outcome<Kind>,
+  ledger: Ledger<Kind, Fact>,
+) -> Bool {
+  match outcome {
+    :not_run => false
+    :checked(problems) => problems.has(problem)
+    :needs(lookups) => rule.work is :lookup(_, _, need) and any lookup in lookups {
+      problem.key == lookup.key and is_disproved(need, lookup, ledger)
+    }
+  }
+}
+
+spec fn Progress.has_evidence_of(
+  self,
+  problem: Problem,
+  rules: Rules<Record, Kind, Fact>,
+  ledger: Ledger<Kind, Fact>,
+) -> Bool {
+  @outcomes.size == rules.stages.size
+    and any index, rule in rules.stages { is_evidence_of(problem, rule, @outcomes[index], ledger) }
+}
+
+// A record is valid exactly when every stage passed, and invalid exactly when a check or a
+// completed lookup failed it. Each of its problems comes from one of those.
+internal spec fn Progress.deserves(
+  self,
+  verdict: Verdict<Kind>,
+  rules: Rules<Record, Kind, Fact>,
+  ledger: Ledger<Kind, Fact>,
+) -> Bool {
+  @outcomes.size == rules.stages.size
+    and (verdict is :valid)
+      == (every index in 0..rules.stages.size { @passed(index, rules, ledger) })
+    and (verdict is :invalid(_, _))
+      == (any index, rule in rules.stages { is_failure(rule, @outcomes[index], ledger) })
+    and if verdict is :invalid(problems, _) {
+      every problem in problems { @has_evidence_of(problem, rules, ledger) }
+    }
+}
+
+spec fn Progress.has_stages_before(
+  self,
+  rule: Rule<Record, Kind, Fact>,
+  rules: Rules<Record, Kind, Fact>,
+) -> Bool {
+  @outcomes.size == rules.stages.size
+    and every earlier in rule.after { earlier < rules.stages.size }
+}
