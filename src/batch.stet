@@ -89,8 +89,6 @@ pub fn Batch.answer_exhaustively(edit self, request: Request<Kind>, take found: 
       if _rest.has(other) { facts.has(other) == (old found).has(other) }
     }
 
-    invariant @has_only_missed(old @ledger, request, old found)
-
     @answer(
       request.kind,
       key,

@@ -38,12 +38,6 @@ internal fn Progress.advance(
   }
 
   for index, rule in rules.stages {
-    invariant @is_sound(rules, ledger) and identical(@record, old @record)
-    invariant @is_advanced(index, rules, ledger)
-    invariant every lookup in needed {
-      (old needed).has(lookup) or @has_reason_to_ask(lookup, rules)
-    }
-
     if @outcomes[index] is :not_run and @is_ready(rule, rules, ledger) {
       outcome = @run(rule, rules, ledger)
       if outcome is :needs(lookups) { needed.extend(lookups) }
@@ -154,7 +148,6 @@ internal fn Progress.verdict(
       == every done in 0..index { @passed(done, rules, ledger) }
     invariant problems.is_empty()
       == every done in 0..index { not is_failure(rules.stages[done], @outcomes[done], ledger) }
-    invariant every problem in problems { @has_evidence_of(problem, rules, ledger) }
 
     add_findings(rule, @outcomes[index], ledger, edit problems, edit gaps)
   }

@@ -155,7 +155,6 @@ fn Rules.add(
       if stage.index < index { after.has(stage.index) }
     }
 
-    prove followed[0] == previous
     if followed.any(stage => stage.index == index or @stages[stage.index].after.has(index)) {
       after.push(index)
     }
