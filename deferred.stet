@@ -7,8 +7,6 @@
 
 pub module
 
-must only panic explicitly
-
 import ./src/batch
 import ./src/ledger
 import ./src/requests

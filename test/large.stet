@@ -1,5 +1,10 @@
 // Runs large batches through the built package, and checks the questions and the verdicts by
 // counting.
+
+// This has the package's guards proved. Their proofs rest on its claims, which an importer's
+// release doesn't check, so with this line in deferred.stet that release would fail.
+must only panic explicitly
+
 import deferred { Batch, Found, Rules }
 
 type Source = account | region
