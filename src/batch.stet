@@ -118,6 +118,8 @@ pub fn Batch.answer_failed(edit self, request: Request<Kind>, reason: Str) fails
 // Returns a verdict for each record, in the order that they were given. It may be called at any
 // time, as at a deadline, and each lookup that's still needed then becomes a gap.
 pub fn Batch.finish(take self) -> List<Verdict<Kind>> {
+  claim result.size == old @records.size
+
   var batch = take self
   batch.conclude()
 }
