@@ -13,3 +13,14 @@
 4. Each request is of one kind, and is no larger than the limit that I set.
 5. Every batch comes to an end, and I'm asked all that's needed to decide each record.
 6. A record's verdict depends only on that record and the answers about it, and not on the rest of the batch or the order of my answers.
+
+## Other rules
+- Two lookups are the same question if their kinds are equal and their keys match byte for byte. A rule that wants "Ann" and "ann" to be one has to normalize its keys.
+- A key that a stage returns twice is asked once, but its fact, problem or gap is listed twice.
+- All of a field's local checks run, even after one has failed.
+- A stage that's held up by an earlier one adds nothing to the verdict.
+- Problems, gaps and the facts that a stage is shown are in the order that the stages were declared, and then that of their keys.
+- Within a round, a kind's requests are next to each other. Kinds and keys are in the order that they were first needed.
+- Declaring two fields with one name fails.
+- A Stage is only for the Rules that returned it, or a later copy of them. One from other Rules panics if it's beyond their end, and otherwise means the stage at that position.
+- An exhaustive reply is refused if it has a key that isn't in its request, since a source that respells keys would make the real ones look absent.

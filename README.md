@@ -1,3 +1,111 @@
 # deferred
 
-A Stet package that validates records in rounds, and hands its caller batched questions about outside data.
+A Stet package that validates records whose checks need outside facts, such as whether an account exists and which region owns it. You declare rules in stages. It runs all that it can across a batch, and hands you the distinct lookups that it needs next, grouped by kind and limited in size. Your answers unlock further rounds, until each record is valid, invalid or unverifiable.
+
+It does no input or output itself, so you choose how to fetch, retry and time out.
+
+## Using it
+Add it to your project with `stet add PATH_TO_THIS_FOLDER local/deferred`.
+
+```stet
+import local/deferred { Answer, Batch, Found, Rules }
+
+data Payment { account: Text }
+type Source = accounts | regions
+
+// Here every fact is a Text. Use a variant if your sources hold different things.
+type Facts = [Found<Source, Text>]
+
+fn has_prefix(payment: Payment) -> Text? {
+  if payment.account.starts_with("AC-") { none } else { "has to start with AC-" }
+}
+
+fn account_id(payment: Payment, _found: Facts) -> List<Text> { [payment.account] }
+fn owner(_payment: Payment, found: Facts) -> List<Text> { found.map(account => account.fact) }
+
+// Stands in for your database. Say :missing only if the source did, and :failed for an error.
+fn fetch(kind: Source, key: Str) -> Answer<Text> {
+  match (kind, key) {
+    (:accounts, "AC-1") => :found("eu")
+    (:accounts, "AC-2") => :failed("timed out")
+    (:regions, "eu") => :found("Europe")
+    else => :missing
+  }
+}
+
+fn main() {
+  var rules = Rules<Payment, Source, Text>.new(max_keys: 100)
+  account = rules.field("account", [has_prefix])
+  exists = rules.look_up(account, :accounts, account_id, :present("doesn't exist"))
+  _ = rules.look_up(exists, :regions, owner, :present("is in an unknown region"))
+
+  var batch = Batch.new(rules, ["AC-1", "oops", "AC-9", "AC-2"].map(id => Payment { account: id }))
+  while batch.next_round() is some(requests) {
+    for request in requests {
+      for key in request.keys { batch.answer(request.kind, key, fetch(request.kind, key)) }
+    }
+  }
+
+  for verdict in batch.finish() {
+    match verdict {
+      :valid => Console.print("valid")
+      :invalid(problems, _) => Console.print("invalid: {problems[0].field} {problems[0].message}")
+      :unverifiable(gaps) => Console.print("unverifiable: no answer about {gaps[0].lookup.key}")
+    }
+  }
+}
+```
+That prints:
+```
+valid
+invalid: account has to start with AC-
+invalid: account doesn't exist
+unverifiable: no answer about AC-2
+```
+demo/main.stet goes further, with a check across fields, a reference that mustn't exist, and sources that answer a whole request at once.
+
+## Declaring rules
+`Rules<Record, Kind, Fact>` is generic over what you validate, the names of your sources, and what those hold. A stage runs for a record only once all the stages that it follows have passed.
+
+| Call | What it does |
+|-|-|
+| `Rules.new(max_keys)` | Starts the rules, with the most keys that a request may have. |
+| `set_max_keys(kind, max_keys)` | Gives one kind its own limit. |
+| `field(name, checks)` | Declares a field and its local checks, as its first stage. Each check returns a message, or none. |
+| `look_up(previous, kind, keys, need)` | Adds a stage that asks about the keys which `keys` returns: none for an optional field that's empty, or many for a list. The need is `:present(message)`, `:absent(message)` or `:either`. |
+| `check(previous, check)` | Adds a stage that checks the record against the facts found so far. |
+
+The last two belong to the same field as `previous`. If one reads other fields too, pass those fields or their stages as `also_after: [...]`, since the package can't see what your function reads. That function is given the record, and the facts found by every stage that it follows, directly or not. It has to be a named function, which may have some arguments filled in, as in `max_length(_, 40)`.
+
+## Running a batch
+| Call | What it does |
+|-|-|
+| `Batch.new(rules, records)` | Starts a batch. The rules can be used again for another. |
+| `next_round()` | Returns the requests that are needed next, or none if there's nothing new to ask. It visits every record, so call it once a round and not after each answer. |
+| `answer(kind, key, answer)` | Answers one key with `:found(fact)`, `:missing` or `:failed(reason)`. |
+| `answer_exhaustively(request, found)` | Answers a request with a Map of all that exists. **Keys that it leaves out are missing,** so never pass a reply that may have been cut short. |
+| `answer_failed(request, reason)` | Fails each of a request's keys that has no answer yet. |
+| `finish()` | Returns the verdicts, in the records' order. You may call it early, as at a deadline. |
+
+Answers may come in any order, and after later rounds. One is refused if its question wasn't asked, or is already answered. A lookup that failed or was never answered is a *gap*. A record is `:invalid(problems, gaps)` if anything is known to be wrong, `:unverifiable(gaps)` if it only has gaps, and otherwise `:valid`.
+
+A million records with two stages of lookups take about a second and 350 MB.
+
+## What's proved
+- No question is returned twice in one batch, and an answer never changes once it's recorded.
+- Every question that's returned is needed by a stage of some record, and that stage's field passed its local checks on that record.
+- A record is valid exactly when all of its stages passed, and a lookup passes only on a `:found` or a `:missing` that meets its need.
+- A record is invalid exactly when a check objected, or a `:found` or a `:missing` went against a need, and each of its problems comes from one of those. So a lookup that wasn't completed is never a pass or proof of absence.
+- Nothing is recorded as missing unless you answered so, or left it out of an exhaustive reply.
+- A request has at least one key, and no more than its kind's limit.
+- No index is out of range (for the types of test/large.stet).
+
+The package is generic, and the proofs are checked for Int and for the types and rules of the demo and test/large.stet. That a Stage isn't beyond the end of its Rules is checked on every call.
+
+## What's only tested
+- That a field keeps the checks that it was given, that a stage is shown the right facts, and that it asks about the keys and reports the message that its function returned.
+- That everything a record needs is asked for, in the fewest requests, and that a batch whose rounds are answered in full takes no more rounds than it has lookup stages.
+- The gaps in a verdict, and that it doesn't depend on the rest of the batch or the order of the answers.
+- That a reply to a whole request is recorded in full, or not at all if it's refused.
+
+tests/model.tests compares the package with a plain model, on generated rules, records and answers.
