@@ -1,0 +1,57 @@
+// What a user is told when they get something wrong.
+import deferred { AnswerError, DuplicateField, Stage }
+import runtime
+import sim
+import tasks
+import ./bank { BankRules, Facts, Transfer, owners, payer_format, payer_id }
+
+test "each error says what was wrong, and with which field or key" {
+  expect "{DuplicateField { name: "payer" }}" == "the field payer is already declared"
+  expect "{AnswerError.not_asked("ann")}" == "the key ann wasn't asked for"
+  expect "{AnswerError.already_answered("ann")}" == "the key ann already has an answer"
+}
+
+fn no_objection(_transfer: Transfer, _found: Facts) -> Text? { none }
+
+// The places where a Stage can be passed.
+type Use = before_lookup | before_check | also_before_lookup | also_before_check
+
+// Returns the message of the panic, or none if the rules accept the stage.
+fn refusal(rules: BankRules, stage: Stage, use: Use) -> Text? {
+  tasks.isolated(() => {
+    var extended = copy rules
+    _ = match use {
+      :before_lookup => extended.look_up(stage, :account, payer_id, :either)
+      :before_check => extended.check(stage, no_objection)
+      :also_before_lookup => {
+        extended.look_up(extended.field("extra"), :account, payer_id, :either, [stage])
+      }
+      :also_before_check => extended.check(extended.field("extra"), no_objection, [stage])
+    }
+  }) catch tasks.StopReport(_) {
+    return (runtime.last_stop() else panic("the call was stopped")).message
+  }
+
+  none
+}
+
+const is_foreign = "a Stage is from other Rules"
+
+test "a Stage that's beyond the end of the Rules is refused" {
+  sim.allow_panics(1)
+  var other = BankRules.new(100)
+  second = other.look_up(other.field("payer"), :account, payer_id, :either)
+  third = other.look_up(second, :region, owners, :either)
+  expect refusal(BankRules.new(100), each(second, third), each(Use.all)) == is_foreign
+}
+
+test "a Stage is accepted by its own Rules, and by a copy that has grown since" {
+  var rules = BankRules.new(100)
+  payer = rules.field("payer", [payer_format])
+  account = rules.look_up(payer, :account, payer_id, :either)
+  checked = rules.check(account, no_objection)
+  var later = copy rules
+  later.set_max_keys(:account, 1)
+  _ = later.look_up(account, :region, owners, :either)
+  expect refusal(each(rules, later), each(payer, account, checked), each(Use.all)) is none
+}
