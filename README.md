@@ -100,7 +100,7 @@ A million records with two stages of lookups take about a second and 350 MB.
 - A request has at least one key, and no more than its kind's limit.
 - No index is out of range (for the types of test/large.stet).
 
-The package is generic, and the proofs are checked for Int and for the types and rules of the demo and test/large.stet. That a Stage isn't beyond the end of its Rules is checked on every call.
+The package is generic, and the proofs are checked for Int and for the types and rules of the demo and test/large.stet. That a Stage belongs to its Rules is checked on every call.
 
 ## What's only tested
 - That a field keeps the checks that it was given, that a stage is shown the right facts, and that it asks about the keys and reports the message that its function returned.

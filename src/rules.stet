@@ -3,8 +3,13 @@
 import ./requests { Limits, MaxKeys }
 
 // Refers to a stage, so that later ones can follow it. Use it only with the Rules that it came
-// from.
-pub type Stage { index: Size }
+// from, or a later copy of them. Rules that don't have the same stage at its position panic.
+pub type Stage { index: Size, field: Text, outlines: List<Outline> }
+
+// Rules are plain values with no identity, so a Stage is recognized by how it and the stages that
+// it follows were declared. Functions are kept by name, and kinds not at all, so that Stage needn't
+// be generic.
+data Outline { index: Size, field: Text, functions: List<Text>, need: Need? = none }
 
 // What a lookup has to show for its stage to pass, with the message for when it shows the opposite.
 // Even `either` needs the lookup to be completed.
@@ -93,7 +98,7 @@ pub fn Rules.field(edit self, name: Str, take checks: List<fn(Record) -> Text?> 
   var local = List<LocalCheck<Record>>()
   for run in checks { local.push(LocalCheck { field: name, run }) }
   @stages.push(Rule { field: name, after: [], work: :local(local) })
-  Stage { index: @stages.size - 1 }
+  @stage_at(@stages.size - 1)
 }
 
 // Adds a stage to the same field as previous, which asks about each key that `keys` returns. That's
@@ -141,7 +146,7 @@ fn Rules.add(
   claim identical(@stages[result.index].work, old work)
 
   followed = [previous] + also_after
-  if followed.any(stage => stage.index >= @stages.size) { panic("a Stage is from other Rules") }
+  if not followed.all(stage => @has(stage)) { panic("a Stage is from other Rules") }
 
   var after = List<Size>()
   for index in 0..@stages.size {
@@ -161,19 +166,55 @@ fn Rules.add(
   }
 
   @stages.push(Rule { field: @stages[previous.index].field, after, work })
-  Stage { index: @stages.size - 1 }
+  @stage_at(@stages.size - 1)
+}
+
+fn Rules.has(self, stage: Stage) -> Bool {
+  claim if result { stage.index < @stages.size and @stages[stage.index].field == stage.field }
+
+  stage.index < @stages.size and stage == @stage_at(stage.index)
+}
+
+fn Rules.stage_at(self, index: Size) -> Stage {
+  proved require index < @stages.size
+
+  claim result.index == index and result.field == @stages[index].field
+
+  rule = @stages[index]
+  outlines = (rule.after + [index]).map(at => @stages[at].outline(at))
+  Stage { index, field: rule.field, outlines }
+}
+
+fn Rule.outline(self, index: Size) -> Outline {
+  match @work {
+    :local(checks) => Outline {
+      index,
+      field: @field,
+      functions: checks.map(check => "{check.run}"),
+    }
+    :lookup(_, keys, need) => Outline { index, field: @field, functions: ["{keys}"], need }
+    :check(check) => Outline { index, field: @field, functions: ["{check}"] }
+  }
 }
 
 spec fn Rules.has_added(self, stage: Stage, before: Rules<Record, Kind, Fact>) -> Bool {
   stage.index == before.stages.size
     and @stages.size == stage.index + 1
+    and @stages[stage.index].field == stage.field
     and identical(@stages[..stage.index], before.stages[..])
     and identical(@limits, before.limits)
 }
 
 spec fn Rules.follows(self, stage: Stage, previous: Stage, also_after: [Stage]) -> Bool {
   previous.index < stage.index < @stages.size
-    and @stages[stage.index].field == @stages[previous.index].field
-    and @stages[stage.index].after.has(previous.index)
-    and every other in also_after { @stages[stage.index].after.has(other.index) }
+    and @stages[stage.index].field == previous.field
+    and @waits_for(stage, previous)
+    and every other in also_after { @waits_for(stage, other) }
+}
+
+// Wherever earlier came from, the stage waits for one of the field that earlier was declared for.
+spec fn Rules.waits_for(self, stage: Stage, earlier: Stage) -> Bool {
+  earlier.index < stage.index < @stages.size
+    and @stages[stage.index].after.has(earlier.index)
+    and @stages[earlier.index].field == earlier.field
 }

@@ -12,6 +12,7 @@ test "each error says what was wrong, and with which field or key" {
 }
 
 fn no_objection(_transfer: Transfer, _found: Facts) -> Text? { none }
+fn objection(_transfer: Transfer, _found: Facts) -> Text? { "is wrong" }
 
 // The places where a Stage can be passed.
 type Use = before_lookup | before_check | also_before_lookup | also_before_check
@@ -54,4 +55,62 @@ test "a Stage is accepted by its own Rules, and by a copy that has grown since" 
   later.set_max_keys(:account, 1)
   _ = later.look_up(account, :region, owners, :either)
   expect refusal(each(rules, later), each(payer, account, checked), each(Use.all)) is none
+}
+
+test "a Stage from other Rules doesn't get a lookup past its field's local checks" {
+  sim.allow_panics(2)
+  var first = BankRules.new(100), second = BankRules.new(100)
+  payer = first.field("payer", [payer_format])
+  expect refusal(second, payer, :also_before_lookup) == is_foreign
+  _ = second.field("note")
+  _ = second.field("payer", [payer_format])
+  expect refusal(second, payer, each(Use.all)) == is_foreign
+}
+
+fn never_blank(_transfer: Transfer) -> Text? { none }
+
+type Difference = name | no_check | other_check | keys | need | message | work | followed | last
+
+// Declares four stages, with at most one difference, and returns the last of them.
+fn variation(difference: Difference?) -> (BankRules, Stage) {
+  var rules = BankRules.new(100)
+  payee = rules.field("payee")
+  payer = rules.field(if difference == :name { "sender" } else { "payer" }, match difference {
+    some(:no_check) => []
+    some(:other_check) => [never_blank]
+    else => [payer_format]
+  })
+
+  account = match difference {
+    some(:keys) => rules.look_up(payer, :account, owners, :present("no such account"))
+    some(:need) => rules.look_up(payer, :account, payer_id, :absent("no such account"))
+    some(:message) => rules.look_up(payer, :account, payer_id, :present("is unknown"))
+    some(:work) => rules.check(payer, no_objection)
+    some(:followed) =>
+      rules.look_up(payer, :account, payer_id, :present("no such account"), [payee])
+    else => rules.look_up(payer, :account, payer_id, :present("no such account"))
+  }
+
+  last = rules.check(account, if difference == :last { objection } else { no_objection })
+  (rules, last)
+}
+
+test "a Stage is refused if it, or a stage that it follows, is declared differently here" {
+  sim.allow_panics(2)
+  (usual, usual_stage) = variation(none)
+  (other, other_stage) = variation(each(Difference.all))
+  use = each(Use.all)
+  expect refusal(usual, other_stage, use) == is_foreign
+  expect refusal(other, usual_stage, use) == is_foreign
+}
+
+test "two copies share the stages from before they were copied, and not the later ones" {
+  sim.allow_panics(1)
+  var left = BankRules.new(100)
+  payer = left.field("payer", [payer_format])
+  var right = copy left
+  account = left.look_up(payer, :account, payer_id, :present("no such account"))
+  _ = right.check(payer, no_objection)
+  expect refusal(right, payer, :before_lookup) is none
+  expect refusal(right, account, :before_lookup) == is_foreign
 }
