@@ -170,7 +170,9 @@ fn Rules.add(
 }
 
 fn Rules.has(self, stage: Stage) -> Bool {
-  claim if result { stage.index < @stages.size and @stages[stage.index].field == stage.field }
+  claim if result {
+    stage.index < @stages.size and @stages[stage.index].field == stage.field
+  }
 
   stage.index < @stages.size and stage == @stage_at(stage.index)
 }

@@ -1,6 +1,7 @@
 import deferred { Answer, Batch, Need, Problem }
 import ./bank {
-  BankRules, Transfer, bank_rules, no_account, paid_by, payer_id, request, timed_out, unanswered,
+  BankRules, Source, Transfer, bank_rules, no_account, paid_by, payer_id, request, timed_out,
+  unanswered,
 }
 
 test "answers unlock further rounds, and a shared question is asked once" {
@@ -80,5 +81,27 @@ test "a kind's own limit splits its requests" {
     request(:account, ["a", "b"]),
     request(:account, ["c"]),
     request(:reference, ["a", "b", "c"]),
+  ]
+}
+
+test "each kind keeps its own latest limit, whatever is set or declared afterward" {
+  var rules = BankRules.new(3)
+  rules.set_max_keys(:account, 1)
+  rules.set_max_keys(:region, 1)
+  rules.set_max_keys(:region, 4)
+  payer = rules.field("payer")
+  for kind in Source.all { _ = rules.look_up(payer, kind, payer_id, :either) }
+
+  var batch = Batch.new(rules, paid_by(["a", "b", "c", "d", "e"]))
+  expect (try batch.next_round()).map(each => (each.kind, each.keys.size)) == [
+    (:account, 1),
+    (:account, 1),
+    (:account, 1),
+    (:account, 1),
+    (:account, 1),
+    (:region, 4),
+    (:region, 1),
+    (:reference, 3),
+    (:reference, 2),
   ]
 }
