@@ -53,6 +53,8 @@ pub type Rules<Record: Owned, Kind: Key + Copy + Owned, Fact: Owned> {
     every earlier in rule.after { earlier < index }
   }
 
+  claim every rule in @stages { is_rising(rule.after) }
+
   // Every other stage of a field follows that field's local checks.
   claim every index, rule in @stages {
     every first, other in @stages {
@@ -73,6 +75,11 @@ pub fn Rules.new(max_keys: MaxKeys) -> Rules<Record, Kind, Fact> {
 
 pub fn Rules.set_max_keys(edit self, kind: Kind, max_keys: MaxKeys) {
   claim @limits.by_kind.get(kind) == max_keys
+  claim every other: Kind {
+    other == kind or @limits.by_kind.get(other) == (old @limits).by_kind.get(other)
+  }
+
+  claim @limits.usual == old @limits.usual and identical(@stages, old @stages)
 
   @limits.by_kind[kind] = max_keys
 }
@@ -86,7 +93,11 @@ pub fn Rules.field(edit self, name: Str, take checks: List<fn(Record) -> Text?> 
     @has_added(result, old self)
       and @stages[result.index].field == name
       and @stages[result.index].work is :local(kept)
+      and @stages[result.index].after.is_empty()
       and kept.size == old checks.size
+      and every check in kept { check.field == name }
+  } else {
+    identical(self, old self)
   }
 
   tested claim if succeeds and @stages[result.index].work is :local(kept) {
@@ -150,14 +161,10 @@ fn Rules.add(
 
   var after = List<Size>()
   for index in 0..@stages.size {
+    invariant is_rising(after) and every earlier in after { earlier < index }
     invariant every earlier in 0..index {
-      if earlier == previous.index or @stages[previous.index].after.has(earlier) {
-        after.has(earlier)
-      }
-    }
-
-    invariant every stage in followed {
-      if stage.index < index { after.has(stage.index) }
+      after.has(earlier)
+        == (@leads_to(earlier, previous) or any other in also_after { @leads_to(earlier, other) })
     }
 
     if followed.any(stage => stage.index == index or @stages[stage.index].after.has(index)) {
@@ -207,11 +214,24 @@ spec fn Rules.has_added(self, stage: Stage, before: Rules<Record, Kind, Fact>) -
     and identical(@limits, before.limits)
 }
 
+// The stage follows those that were given and all that they follow, and no others.
 spec fn Rules.follows(self, stage: Stage, previous: Stage, also_after: [Stage]) -> Bool {
-  previous.index < stage.index < @stages.size
+  stage.index < @stages.size
     and @stages[stage.index].field == previous.field
     and @waits_for(stage, previous)
-    and every other in also_after { @waits_for(stage, other) }
+    and (every other in also_after { @waits_for(stage, other) })
+    and every earlier in 0..stage.index {
+      @stages[stage.index].after.has(earlier)
+        == (@leads_to(earlier, previous) or any other in also_after { @leads_to(earlier, other) })
+    }
+}
+
+spec fn Rules.leads_to(self, earlier: Int, stage: Stage) -> Bool {
+  stage.index < @stages.size and (earlier == stage.index or @stages[stage.index].after.has(earlier))
+}
+
+spec fn is_rising(indexes: [Size]) -> Bool {
+  every at in 1..indexes.size { indexes[at - 1] < indexes[at] }
 }
 
 // Wherever earlier came from, the stage waits for one of the field that earlier was declared for.
