@@ -13,6 +13,10 @@ pub unique type Batch<Record: Owned, Kind: Key + Copy + Owned, Fact: Owned> {
 }
   claim every progress in @records { progress.is_sound(@rules, @ledger) }
   claim every method { @ledger.continues(old @ledger) }
+
+  // A question that was marked as asked anywhere else would never be returned.
+  claim every method except [next_round] { @ledger.has_same_questions(old @ledger) }
+
   claim every method {
     identical(@rules, old @rules)
       and @records.size == old @records.size
@@ -55,6 +59,7 @@ pub fn Batch.next_round(edit self) -> List<Request<Kind>>? {
 
 // Answers one key of a request, from this round or an earlier one.
 pub fn Batch.answer(edit self, kind: Kind, key: Str, take answer: Answer<Fact>) fails AnswerError {
+  claim succeeds == (old @ledger).is_open(Lookup { kind, key })
   claim every lookup: Lookup<Kind> {
     if succeeds and lookup.kind == kind and lookup.key == key {
       identical(@ledger.answer_to(lookup), some(old answer))
@@ -74,6 +79,18 @@ pub fn Batch.answer_exhaustively(edit self, request: Request<Kind>, take found: 
   // Nothing is recorded as missing unless it was in the request, and not in the reply.
   claim @has_only_missed(old @ledger, request, old found)
 
+  claim succeeds
+    == ((every key, _ in old found { request.keys.has(key) })
+      and every key in request.keys { (old @ledger).is_open(Lookup { kind: request.kind, key }) })
+
+  claim every lookup: Lookup<Kind> {
+    if succeeds and request.includes(lookup) {
+      @has_answer_from(old found, lookup)
+    } else {
+      identical(@ledger.answer_to(lookup), (old @ledger).answer_to(lookup))
+    }
+  }
+
   keys = Set.of(request.keys)
 
   // A source that respells a key, as "ann" for "Ann", would otherwise make it look absent.
@@ -86,7 +103,15 @@ pub fn Batch.answer_exhaustively(edit self, request: Request<Kind>, take found: 
   var facts = take found
   for key in keys {
     invariant every other: Text {
-      if _rest.has(other) { facts.has(other) == (old found).has(other) }
+      if _rest.has(other) { identical(facts.get(other), (old found).get(other)) }
+    }
+
+    invariant every lookup: Lookup<Kind> {
+      if request.includes(lookup) and not _rest.has(lookup.key) {
+        @has_answer_from(old found, lookup)
+      } else {
+        identical(@ledger.answer_to(lookup), (old @ledger).answer_to(lookup))
+      }
     }
 
     @answer(
@@ -103,6 +128,17 @@ pub fn Batch.answer_failed(edit self, request: Request<Kind>, reason: Str) fails
   claim every lookup: Lookup<Kind> {
     identical(@ledger.answer_to(lookup), (old @ledger).answer_to(lookup))
       or @ledger.answer_to(lookup) is some(:failed(_))
+  }
+
+  claim succeeds
+    == every key in request.keys { @ledger.was_asked(Lookup { kind: request.kind, key }) }
+
+  claim every lookup: Lookup<Kind> {
+    if succeeds and request.includes(lookup) and (old @ledger).is_open(lookup) {
+      @ledger.answer_to(lookup) is some(:failed(recorded)) and recorded == reason
+    } else {
+      identical(@ledger.answer_to(lookup), (old @ledger).answer_to(lookup))
+    }
   }
 
   lookups = request.keys.map(key => Lookup { kind: request.kind, key })
@@ -158,5 +194,13 @@ spec fn Batch.has_only_missed(
     if @ledger.answer_to(lookup) is some(:missing) and before.answer_to(lookup) is none {
       lookup.kind == request.kind and request.keys.has(lookup.key) and not found.has(lookup.key)
     }
+  }
+}
+
+spec fn Batch.has_answer_from(self, found: Map<Text, Fact>, lookup: Lookup<Kind>) -> Bool {
+  match @ledger.answer_to(lookup) {
+    some(:found(fact)) => found.has(lookup.key) and identical(fact, found[lookup.key])
+    some(:missing) => not found.has(lookup.key)
+    else => false
   }
 }

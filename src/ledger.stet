@@ -77,12 +77,20 @@ internal fn Ledger.record(edit self, lookup: Lookup<Kind>, take answer: Answer<F
   @entries[lookup] = some(answer)
 }
 
+internal spec fn Ledger.is_open(self, lookup: Lookup<Kind>) -> Bool {
+  @was_asked(lookup) and @answer_to(lookup) is none
+}
+
 internal spec fn Ledger.times_asked_since(
   self,
   before: Ledger<Kind, Fact>,
   lookup: Lookup<Kind>,
 ) -> Int {
   if @was_asked(lookup) and not before.was_asked(lookup) { 1 } else { 0 }
+}
+
+internal spec fn Ledger.has_same_questions(self, other: Ledger<Kind, Fact>) -> Bool {
+  every lookup: Lookup<Kind> { @was_asked(lookup) == other.was_asked(lookup) }
 }
 
 // No question has been forgotten, and no answer has changed.

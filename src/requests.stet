@@ -62,6 +62,10 @@ internal spec fn Limits.allows(self, request: Request<Kind>) -> Bool {
   1 <= request.keys.size <= if @by_kind.has(request.kind) { @by_kind[request.kind] } else { @usual }
 }
 
+internal spec fn Request.includes(self, lookup: Lookup<Kind>) -> Bool {
+  lookup.kind == @kind and @keys.has(lookup.key)
+}
+
 internal spec fn times_requested<Kind: Key + Copy + Owned>(
   requests: [Request<Kind>],
   lookup: Lookup<Kind>,
