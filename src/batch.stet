@@ -1,6 +1,6 @@
 // Takes a list of records through the rules, a round of lookups at a time.
 import ./ledger { Answer, AnswerError, Ledger, Lookup }
-import ./progress { Progress }
+import ./progress { Progress, stays_sound }
 import ./requests { Request, pack, times_requested }
 import ./rules { Rules }
 import ./verdict { Verdict }
@@ -54,6 +54,7 @@ pub fn Batch.next_round(edit self) -> List<Request<Kind>>? {
 
   needed = @advance()
   fresh = @ledger.ask(needed)
+  proof all_stay_sound(@records, @rules, old @ledger, @ledger)
   if fresh.is_empty() { none } else { pack(fresh, @rules.limits) }
 }
 
@@ -69,6 +70,7 @@ pub fn Batch.answer(edit self, kind: Kind, key: Str, take answer: Answer<Fact>) 
   }
 
   @ledger.record(Lookup { kind, key }, answer)
+  proof all_stay_sound(@records, @rules, old @ledger, @ledger)
 }
 
 // Answers a whole request from a source that lists only what it found, as a SQL query does. Each
@@ -147,7 +149,7 @@ pub fn Batch.answer_failed(edit self, request: Request<Kind>, reason: Str) fails
   }
 
   for lookup in lookups {
-    if @ledger.answer_to(lookup) is none { @ledger.record(lookup, :failed(reason)) }
+    if @ledger.answer_to(lookup) is none { @answer(lookup.kind, lookup.key, :failed(reason)) }
   }
 }
 
@@ -202,5 +204,18 @@ spec fn Batch.has_answer_from(self, found: Map<Text, Fact>, lookup: Lookup<Kind>
     some(:found(fact)) => found.has(lookup.key) and identical(fact, found[lookup.key])
     some(:missing) => not found.has(lookup.key)
     else => false
+  }
+}
+
+proof fn all_stay_sound<Record: Owned, Kind: Key + Copy + Owned, Fact: Owned>(
+  records: [Progress<Record, Kind, Fact>],
+  rules: Rules<Record, Kind, Fact>,
+  before: Ledger<Kind, Fact>,
+  after: Ledger<Kind, Fact>,
+) {
+  require after.continues(before), every progress in records { progress.is_sound(rules, before) }
+
+  claim every progress in records { progress.is_sound(rules, after) } by {
+    stays_sound(progress, rules, before, after)
   }
 }

@@ -1,5 +1,5 @@
 // How far one record has got through the rules.
-part progress_terms
+part progress_terms, progress_lemmas
 
 import ./ledger { Ledger, Lookup }
 import ./rules { Found, Need, Rule, Rules }
@@ -38,10 +38,14 @@ internal fn Progress.advance(
   }
 
   for index, rule in rules.stages {
+    invariant @is_sound(rules, ledger)
+
     if @outcomes[index] is :not_run and @is_ready(rule, rules, ledger) {
       outcome = @run(rule, rules, ledger)
       if outcome is :needs(lookups) { needed.extend(lookups) }
+      spec before = self
       @outcomes[index] = outcome
+      proof runs_soundly(before, self, index, rules, ledger)
     }
   }
 }
@@ -72,7 +76,7 @@ fn Progress.run(
 ) -> Outcome<Kind> {
   proved require @has_stages_before(rule, rules)
 
-  claim is_outcome_of(rule, @record, result)
+  claim is_outcome_of(rule, @record, @facts_of(rule.after, rules, ledger), result)
 
   match rule.work {
     :local(checks) => :checked(checks.filter_map(check => Problem {
@@ -101,10 +105,21 @@ fn Progress.facts_for(
 ) -> List<Found<Kind, Fact>> {
   proved require @has_stages_before(rule, rules)
 
+  claim identical(result[..], @facts_of(rule.after, rules, ledger))
+
   var found = List<Found<Kind, Fact>>()
-  for earlier in rule.after {
+  for done, earlier in rule.after {
+    invariant identical(found[..], @facts_of(rule.after[..done], rules, ledger))
+
     :needs(lookups) = @outcomes[earlier] else continue
-    for lookup in lookups {
+    spec before = found
+    for at, lookup in lookups {
+      invariant identical(
+        found,
+        before
+          + lookups[..at].flat_map(each => found_for(each, rules.stages[earlier].field, ledger)),
+      )
+
       if ledger.answer_to(lookup) is some(:found(fact)) {
         field = rules.stages[earlier].field
         found.push(Found { field, kind: lookup.kind, key: lookup.key, fact })

@@ -2,18 +2,65 @@
 // or one slip would change both.
 part of progress
 
+// The outcome is just what the stage's functions return, for this record and these facts.
 spec fn is_outcome_of<Record: Owned, Kind: Key + Copy + Owned, Fact: Owned>(
   rule: Rule<Record, Kind, Fact>,
   record: Record,
+  facts: [Found<Kind, Fact>],
   outcome: Outcome<Kind>,
 ) -> Bool {
   match rule.work {
     :local(checks) => outcome is :checked(problems)
-      and problems.is_empty() == every check in checks { check.run(record) is none }
-    :lookup(kind, _, _) => outcome is :needs(lookups)
-      and every lookup in lookups { lookup.kind == kind }
-    :check(_) => outcome is :checked(_)
+      and problems.is_empty() == (every check in checks { check.run(record) is none })
+      and problems == checks.filter_map(check => Problem {
+        field: check.field,
+        message: try check.run(record),
+      })
+    :lookup(kind, keys, _) => outcome is :needs(lookups)
+      and (every lookup in lookups { lookup.kind == kind })
+      and facts.size <= max_list_size
+      and lookups.map(lookup => lookup.key) == keys(record, facts)
+    :check(check) => outcome is :checked(problems)
+      and facts.size <= max_list_size
+      and match check(record, facts) {
+        some(message) => problems == [Problem { field: rule.field, message }]
+        none => problems.is_empty()
+      }
   }
+}
+
+const max_list_size = 1 << 48
+
+// All that these stages found, in the order of the stages and then of their keys.
+spec fn Progress.facts_of(
+  self,
+  stages: [Size],
+  rules: Rules<Record, Kind, Fact>,
+  ledger: Ledger<Kind, Fact>,
+) -> [Found<Kind, Fact>] {
+  stages.flat_map(index => @found_by(index, rules, ledger))
+}
+
+spec fn Progress.found_by(
+  self,
+  index: Size,
+  rules: Rules<Record, Kind, Fact>,
+  ledger: Ledger<Kind, Fact>,
+) -> [Found<Kind, Fact>] {
+  if index < @outcomes.size and index < rules.stages.size and @outcomes[index] is :needs(lookups) {
+    lookups.flat_map(lookup => found_for(lookup, rules.stages[index].field, ledger))
+  } else {
+    []
+  }
+}
+
+spec fn found_for<Kind: Key + Copy + Owned, Fact: Owned>(
+  lookup: Lookup<Kind>,
+  field: Str,
+  ledger: Ledger<Kind, Fact>,
+) -> [Found<Kind, Fact>] {
+  some(:found(fact)) = ledger.answer_to(lookup) else return []
+  [Found { field, kind: lookup.kind, key: lookup.key, fact }]
 }
 
 spec fn is_met<Kind: Key + Copy + Owned, Fact: Owned>(
@@ -57,7 +104,7 @@ internal spec fn Progress.is_sound(
 ) -> Bool {
   @outcomes.size == rules.stages.size and every index, rule in rules.stages {
     if @outcomes[index] is not :not_run {
-      is_outcome_of(rule, @record, @outcomes[index])
+      is_outcome_of(rule, @record, @facts_of(rule.after, rules, ledger), @outcomes[index])
         and every earlier in rule.after { @passed(earlier, rules, ledger) }
     }
   }
@@ -174,4 +221,14 @@ spec fn Progress.has_stages_before(
 ) -> Bool {
   @outcomes.size == rules.stages.size
     and every earlier in rule.after { earlier < rules.stages.size }
+}
+
+spec fn has_same_answers<Kind: Key + Copy + Owned, Fact: Owned>(
+  outcome: Outcome<Kind>,
+  first: Ledger<Kind, Fact>,
+  second: Ledger<Kind, Fact>,
+) -> Bool {
+  if outcome is :needs(lookups) {
+    every lookup in lookups { identical(first.answer_to(lookup), second.answer_to(lookup)) }
+  }
 }

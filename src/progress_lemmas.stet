@@ -1,0 +1,93 @@
+// Lemmas for the proofs of progress.stet and batch.stet.
+part of progress
+
+// The facts of some stages depend only on their outcomes, and on the answers to their lookups.
+proof fn same_facts<Record: Owned, Kind: Key + Copy + Owned, Fact: Owned>(
+  stages: [Size],
+  rules: Rules<Record, Kind, Fact>,
+  first: Progress<Record, Kind, Fact>,
+  first_ledger: Ledger<Kind, Fact>,
+  second: Progress<Record, Kind, Fact>,
+  second_ledger: Ledger<Kind, Fact>,
+) {
+  require first.outcomes.size == second.outcomes.size
+  require every index in stages {
+    index < first.outcomes.size
+      and identical(first.outcomes[index], second.outcomes[index])
+      and has_same_answers(first.outcomes[index], first_ledger, second_ledger)
+  }
+
+  claim identical(
+    first.facts_of(stages, rules, first_ledger),
+    second.facts_of(stages, rules, second_ledger),
+  )
+
+  prove every index in stages {
+    identical(
+      first.found_by(index, rules, first_ledger),
+      second.found_by(index, rules, second_ledger),
+    )
+  }
+}
+
+// A stage only runs once the lookups that it follows are answered, so no later answer could have
+// changed its outcome.
+internal proof fn stays_sound<Record: Owned, Kind: Key + Copy + Owned, Fact: Owned>(
+  progress: Progress<Record, Kind, Fact>,
+  rules: Rules<Record, Kind, Fact>,
+  before: Ledger<Kind, Fact>,
+  after: Ledger<Kind, Fact>,
+) {
+  require progress.is_sound(rules, before), after.continues(before)
+
+  claim progress.is_sound(rules, after)
+
+  prove every index, rule in rules.stages {
+    if progress.outcomes[index] is not :not_run {
+      identical(
+        progress.facts_of(rule.after, rules, before),
+        progress.facts_of(rule.after, rules, after),
+      )
+    }
+  } by {
+    same_facts(rule.after, rules, progress, before, progress, after)
+  }
+}
+
+// Running one stage changes nothing that another has seen.
+proof fn runs_soundly<Record: Owned, Kind: Key + Copy + Owned, Fact: Owned>(
+  before: Progress<Record, Kind, Fact>,
+  after: Progress<Record, Kind, Fact>,
+  ran: Int,
+  rules: Rules<Record, Kind, Fact>,
+  ledger: Ledger<Kind, Fact>,
+) {
+  require before.is_sound(rules, ledger),
+    0 <= ran < rules.stages.size,
+    before.outcomes[ran] is :not_run
+  require identical(after.record, before.record), after.outcomes.size == before.outcomes.size
+  require every index, outcome in before.outcomes {
+    index == ran or identical(after.outcomes[index], outcome)
+  }
+
+  require every earlier in rules.stages[ran].after { before.passed(earlier, rules, ledger) }
+  require is_outcome_of(
+    rules.stages[ran],
+    before.record,
+    before.facts_of(rules.stages[ran].after, rules, ledger),
+    after.outcomes[ran],
+  )
+
+  claim after.is_sound(rules, ledger)
+
+  prove every index, rule in rules.stages {
+    if after.outcomes[index] is not :not_run {
+      identical(
+        before.facts_of(rule.after, rules, ledger),
+        after.facts_of(rule.after, rules, ledger),
+      )
+    }
+  } by {
+    same_facts(rule.after, rules, before, ledger, after, ledger)
+  }
+}
