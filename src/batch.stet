@@ -12,15 +12,14 @@ pub unique type Batch<Record: Owned, Kind: Key + Copy + Owned, Fact: Owned> {
   ledger: Ledger<Kind, Fact>,
 }
   claim every progress in @records { progress.is_sound(@rules, @ledger) }
+  claim every progress in @records { progress.has_asked_all(@ledger, []) }
   claim every method { @ledger.continues(old @ledger) }
 
   // A question that was marked as asked anywhere else would never be returned.
   claim every method except [next_round] { @ledger.has_same_questions(old @ledger) }
 
   claim every method {
-    identical(@rules, old @rules)
-      and @records.size == old @records.size
-      and every at, progress in @records { identical(progress.record, (old @records)[at].record) }
+    identical(@rules, old @rules) and has_same_records(@records, old @records)
   }
 
 pub fn Batch.new(
@@ -49,10 +48,16 @@ pub fn Batch.next_round(edit self) -> List<Request<Kind>>? {
 
   // Nothing is asked on behalf of a field that failed its local checks.
   claim every lookup: Lookup<Kind> {
-    if times_requested(result else [], lookup) > 0 { @has_reason_to_ask(lookup) }
+    if times_requested(result else [], lookup) > 0 { has_reason_to_ask(@records, lookup, @rules) }
   }
 
-  needed = @advance()
+  // Every stage that can run has run, and so all that it needs has been asked.
+  claim every progress in @records { progress.is_advanced(@rules.stages.size, @rules, @ledger) }
+  claim every lookup: Lookup<Kind> {
+    identical(@ledger.answer_to(lookup), (old @ledger).answer_to(lookup))
+  }
+
+  needed = advance_all(edit @records, @rules, @ledger)
   fresh = @ledger.ask(needed)
   proof all_stay_sound(@records, @rules, old @ledger, @ledger)
   if fresh.is_empty() { none } else { pack(fresh, @rules.limits) }
@@ -158,32 +163,64 @@ pub fn Batch.answer_failed(edit self, request: Request<Kind>, reason: Str) fails
 pub fn Batch.finish(take self) -> List<Verdict<Kind>> {
   claim result.size == old @records.size
 
-  var batch = take self
-  batch.conclude()
+  Batch { rules, records, ledger } = take self
+  var concluded = take records
+  conclude(edit concluded, rules, ledger)
 }
 
-// This is apart from `finish` so that its claims can name the batch's final state.
-fn Batch.conclude(edit self) -> List<Verdict<Kind>> {
-  claim identical(@ledger, old @ledger) and result.size == @records.size
-  claim every at, progress in @records { progress.deserves(result[at], @rules, @ledger) }
+// This is apart from `finish` so that its claims can name the records' final state.
+fn conclude<Record: Owned, Kind: Key + Copy + Owned, Fact: Owned>(
+  edit records: List<Progress<Record, Kind, Fact>>,
+  rules: Rules<Record, Kind, Fact>,
+  ledger: Ledger<Kind, Fact>,
+) -> List<Verdict<Kind>> {
+  proved require every progress in records { progress.is_sound(rules, ledger) }
 
-  _ = @advance()
-  @records.map(progress => progress.verdict(@rules, @ledger))
+  claim result.size == records.size and has_same_records(records, old records)
+  claim every at, progress in records { progress.deserves(result[at], rules, ledger) }
+
+  _ = advance_all(edit records, rules, ledger)
+  records.map(progress => progress.verdict(rules, ledger))
 }
 
-// Returns the lookups of the stages that ran. They may repeat, or have been asked before.
-fn Batch.advance(edit self) -> List<Lookup<Kind>> {
-  claim every lookup in result { @has_reason_to_ask(lookup) }
-  claim identical(@ledger, old @ledger)
-  claim every progress in @records { progress.is_advanced(@rules.stages.size, @rules, @ledger) }
+// Returns the lookups of the stages that ran. They may repeat, or have been asked before. It isn't
+// a method, since a Batch never holds a lookup that hasn't been asked.
+fn advance_all<Record: Owned, Kind: Key + Copy + Owned, Fact: Owned>(
+  edit records: List<Progress<Record, Kind, Fact>>,
+  rules: Rules<Record, Kind, Fact>,
+  ledger: Ledger<Kind, Fact>,
+) -> List<Lookup<Kind>> {
+  proved require every progress in records { progress.is_sound(rules, ledger) }
+
+  claim has_same_records(records, old records)
+  claim every progress in records {
+    progress.is_sound(rules, ledger) and progress.is_advanced(rules.stages.size, rules, ledger)
+  }
+
+  claim every lookup in result { has_reason_to_ask(records, lookup, rules) }
+  claim every at, progress in records {
+    if (old records)[at].has_asked_all(ledger, []) { progress.has_asked_all(ledger, result) }
+  }
 
   var needed = List<Lookup<Kind>>()
-  for edit progress in @records { progress.advance(@rules, @ledger, edit needed) }
+  for edit progress in records { progress.advance(rules, ledger, edit needed) }
   needed
 }
 
-spec fn Batch.has_reason_to_ask(self, lookup: Lookup<Kind>) -> Bool {
-  any progress in @records { progress.has_reason_to_ask(lookup, @rules) }
+spec fn has_same_records<Record: Owned, Kind: Key + Copy + Owned, Fact: Owned>(
+  now: [Progress<Record, Kind, Fact>],
+  before: [Progress<Record, Kind, Fact>],
+) -> Bool {
+  now.size == before.size
+    and every at, progress in now { identical(progress.record, before[at].record) }
+}
+
+spec fn has_reason_to_ask<Record: Owned, Kind: Key + Copy + Owned, Fact: Owned>(
+  records: [Progress<Record, Kind, Fact>],
+  lookup: Lookup<Kind>,
+  rules: Rules<Record, Kind, Fact>,
+) -> Bool {
+  any progress in records { progress.has_reason_to_ask(lookup, rules) }
 }
 
 spec fn Batch.has_only_missed(

@@ -37,8 +37,13 @@ internal fn Progress.advance(
     (old needed).has(lookup) or @has_reason_to_ask(lookup, rules)
   }
 
+  claim every lookup in old needed { needed.has(lookup) }
+  claim if (old self).has_asked_all(ledger, []) { @has_asked_all(ledger, needed) }
+
   for index, rule in rules.stages {
     invariant @is_sound(rules, ledger)
+    invariant every lookup in old needed { needed.has(lookup) }
+    invariant if (old self).has_asked_all(ledger, []) { @has_asked_all(ledger, needed) }
 
     if @outcomes[index] is :not_run and @is_ready(rule, rules, ledger) {
       outcome = @run(rule, rules, ledger)

@@ -149,6 +149,19 @@ internal spec fn Progress.is_advanced(
   }
 }
 
+// Each lookup of a stage that has run was asked, or else is in pending.
+internal spec fn Progress.has_asked_all(
+  self,
+  ledger: Ledger<Kind, Fact>,
+  pending: [Lookup<Kind>],
+) -> Bool {
+  every outcome in @outcomes {
+    if outcome is :needs(lookups) {
+      every lookup in lookups { ledger.was_asked(lookup) or pending.has(lookup) }
+    }
+  }
+}
+
 spec fn is_disproved<Kind: Key + Copy + Owned, Fact: Owned>(
   need: Need,
   lookup: Lookup<Kind>,
