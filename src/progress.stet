@@ -1,5 +1,5 @@
 // How far one record has got through the rules.
-part progress_terms, progress_lemmas
+part progress_terms, progress_findings, progress_lemmas
 
 import ./ledger { Ledger, Lookup }
 import ./rules { Found, Need, Rule, Rules }
@@ -168,6 +168,8 @@ internal fn Progress.verdict(
       == every done in 0..index { @passed(done, rules, ledger) }
     invariant problems.is_empty()
       == every done in 0..index { not is_failure(rules.stages[done], @outcomes[done], ledger) }
+    invariant problems == @problems_before(index, rules, ledger)
+    invariant gaps == @gaps_before(index, rules, ledger)
 
     add_findings(rule, @outcomes[index], ledger, edit problems, edit gaps)
   }
@@ -184,6 +186,8 @@ fn add_findings<Record: Owned, Kind: Key + Copy + Owned, Fact: Owned>(
 ) {
   proved require outcome is not :needs(_) or rule.work is :lookup(_, _, _)
 
+  claim problems == old problems + problems_of(rule, outcome, ledger)
+  claim gaps == old gaps + gaps_of(rule, outcome, ledger)
   claim problems.size >= old problems.size and gaps.size >= old gaps.size
   claim (problems.size > old problems.size) == is_failure(rule, outcome, ledger)
   claim (problems.size == old problems.size and gaps.size == old gaps.size)
@@ -194,7 +198,12 @@ fn add_findings<Record: Owned, Kind: Key + Copy + Owned, Fact: Owned>(
 
   if outcome is :checked(found) { problems.extend(found) }
   if outcome is :needs(lookups) and rule.work is :lookup(_, _, need) {
-    for lookup in lookups {
+    for at, lookup in lookups {
+      invariant problems
+        == old problems
+          + lookups[..at].flat_map(each => problem_with(each, rule.field, need, ledger))
+      invariant gaps == old gaps + lookups[..at].flat_map(each => gap_at(each, rule.field, ledger))
+
       match judge(need, ledger.answer_to(lookup)) {
         :met => {}
         :unmet(message) => problems.push(Problem { field: rule.field, message, key: lookup.key })

@@ -218,6 +218,7 @@ internal spec fn Progress.deserves(
   ledger: Ledger<Kind, Fact>,
 ) -> Bool {
   @outcomes.size == rules.stages.size
+    and @is_reported_by(verdict, rules, ledger)
     and (verdict is :valid)
       == (every index in 0..rules.stages.size { @passed(index, rules, ledger) })
     and (verdict is :invalid(_, _))
