@@ -1,6 +1,6 @@
 // Takes a list of records through the rules, a round of lookups at a time.
 import ./ledger { Answer, AnswerError, Ledger, Lookup }
-import ./progress { Progress, stays_sound }
+import ./progress { Progress, awaits_nothing, stays_sound }
 import ./requests { Request, pack, times_requested }
 import ./rules { Rules }
 import ./verdict { Verdict }
@@ -14,6 +14,7 @@ pub unique type Batch<Record: Owned, Kind: Key + Copy + Owned, Fact: Owned> {
   claim every progress in @records { progress.is_sound(@rules, @ledger) }
   claim every progress in @records { progress.has_asked_all(@ledger, []) }
   claim every method { @ledger.continues(old @ledger) }
+  claim every method { stages_left(@records) <= stages_left(old @records) }
 
   // A question that was marked as asked anywhere else would never be returned.
   claim every method except [next_round] { @ledger.has_same_questions(old @ledger) }
@@ -56,6 +57,9 @@ pub fn Batch.next_round(edit self) -> List<Request<Kind>>? {
   claim every lookup: Lookup<Kind> {
     identical(@ledger.answer_to(lookup), (old @ledger).answer_to(lookup))
   }
+
+  // A round that asks anything has run a stage, so a batch can't go on for ever.
+  claim if result is not none { 0 <= stages_left(@records) < stages_left(old @records) }
 
   needed = advance_all(edit @records, @rules, @ledger)
   fresh = @ledger.ask(needed)
@@ -163,9 +167,21 @@ pub fn Batch.answer_failed(edit self, request: Request<Kind>, reason: Str) fails
 pub fn Batch.finish(take self) -> List<Verdict<Kind>> {
   claim result.size == old @records.size
 
+  // If the last round asked nothing and every question has its answer, none was left unasked.
+  claim if (old self).is_settled() {
+    every verdict in result { not verdict.awaits_answer() }
+  }
+
   Batch { rules, records, ledger } = take self
   var concluded = take records
-  conclude(edit concluded, rules, ledger)
+  verdicts = conclude(edit concluded, rules, ledger)
+  prove every at, verdict in verdicts {
+    if (old self).is_settled() { not verdict.awaits_answer() }
+  } by {
+    awaits_nothing(concluded[at], verdict, rules, ledger)
+  }
+
+  verdicts
 }
 
 // This is apart from `finish` so that its claims can name the records' final state.
@@ -178,6 +194,9 @@ fn conclude<Record: Owned, Kind: Key + Copy + Owned, Fact: Owned>(
 
   claim result.size == records.size and has_same_records(records, old records)
   claim every at, progress in records { progress.deserves(result[at], rules, ledger) }
+  claim every at, progress in old records {
+    if progress.is_advanced(rules.stages.size, rules, ledger) { identical(records[at], progress) }
+  }
 
   _ = advance_all(edit records, rules, ledger)
   records.map(progress => progress.verdict(rules, ledger))
@@ -202,9 +221,21 @@ fn advance_all<Record: Owned, Kind: Key + Copy + Owned, Fact: Owned>(
     if (old records)[at].has_asked_all(ledger, []) { progress.has_asked_all(ledger, result) }
   }
 
+  claim stages_left(records) <= stages_left(old records)
+  claim result.is_empty() or stages_left(records) < stages_left(old records)
+  claim every at, progress in old records {
+    if progress.is_advanced(rules.stages.size, rules, ledger) { identical(records[at], progress) }
+  }
+
   var needed = List<Lookup<Kind>>()
   for edit progress in records { progress.advance(rules, ledger, edit needed) }
   needed
+}
+
+spec fn stages_left<Record: Owned, Kind: Key + Copy + Owned, Fact: Owned>(
+  records: [Progress<Record, Kind, Fact>],
+) -> Int {
+  records.sum(progress => progress.stages_left())
 }
 
 spec fn has_same_records<Record: Owned, Kind: Key + Copy + Owned, Fact: Owned>(
@@ -221,6 +252,11 @@ spec fn has_reason_to_ask<Record: Owned, Kind: Key + Copy + Owned, Fact: Owned>(
   rules: Rules<Record, Kind, Fact>,
 ) -> Bool {
   any progress in records { progress.has_reason_to_ask(lookup, rules) }
+}
+
+spec fn Batch.is_settled(self) -> Bool {
+  (every progress in @records { progress.is_advanced(@rules.stages.size, @rules, @ledger) })
+    and every lookup: Lookup<Kind> { not @ledger.is_open(lookup) }
 }
 
 spec fn Batch.has_only_missed(

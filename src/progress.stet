@@ -39,11 +39,19 @@ internal fn Progress.advance(
 
   claim every lookup in old needed { needed.has(lookup) }
   claim if (old self).has_asked_all(ledger, []) { @has_asked_all(ledger, needed) }
+  claim @stages_left() < (old self).stages_left()
+    or (identical(self, old self) and needed == old needed)
+  claim if (old self).is_advanced(rules.stages.size, rules, ledger) { identical(self, old self) }
 
   for index, rule in rules.stages {
     invariant @is_sound(rules, ledger)
     invariant every lookup in old needed { needed.has(lookup) }
     invariant if (old self).has_asked_all(ledger, []) { @has_asked_all(ledger, needed) }
+    invariant @stages_left() < (old self).stages_left()
+      or (identical(self, old self) and needed == old needed)
+    invariant if (old self).is_advanced(rules.stages.size, rules, ledger) {
+      identical(self, old self)
+    }
 
     if @outcomes[index] is :not_run and @is_ready(rule, rules, ledger) {
       outcome = @run(rule, rules, ledger)

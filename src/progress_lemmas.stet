@@ -91,3 +91,24 @@ proof fn runs_soundly<Record: Owned, Kind: Key + Copy + Owned, Fact: Owned>(
     same_facts(rule.after, rules, before, ledger, after, ledger)
   }
 }
+
+// Once all that a record needs has been asked and answered, its only gaps are lookups that failed.
+internal proof fn awaits_nothing<Record: Owned, Kind: Key + Copy + Owned, Fact: Owned>(
+  progress: Progress<Record, Kind, Fact>,
+  verdict: Verdict<Kind>,
+  rules: Rules<Record, Kind, Fact>,
+  ledger: Ledger<Kind, Fact>,
+) {
+  require progress.deserves(verdict, rules, ledger), progress.has_asked_all(ledger, [])
+  require every lookup: Lookup<Kind> { not ledger.is_open(lookup) }
+
+  claim not verdict.awaits_answer()
+
+  prove every index, rule in rules.stages {
+    every gap in gaps_of(rule, progress.outcomes[index], ledger) { gap.cause is not :unanswered }
+  }
+
+  prove every count in 0..=rules.stages.size {
+    every gap in progress.gaps_before(count, rules, ledger) { gap.cause is not :unanswered }
+  }
+}

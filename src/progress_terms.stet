@@ -162,6 +162,10 @@ internal spec fn Progress.has_asked_all(
   }
 }
 
+internal spec fn Progress.stages_left(self) -> Int {
+  @outcomes.count(outcome => outcome is :not_run)
+}
+
 spec fn is_disproved<Kind: Key + Copy + Owned, Fact: Owned>(
   need: Need,
   lookup: Lookup<Kind>,

@@ -25,6 +25,13 @@ internal fn Verdict.of_findings(
   if gaps.is_empty() { :valid } else { :unverifiable(gaps) }
 }
 
+internal spec fn Verdict.awaits_answer(self) -> Bool {
+  match self {
+    :valid => false
+    :invalid(_, gaps) | :unverifiable(gaps) => any gap in gaps { gap.cause is :unanswered }
+  }
+}
+
 internal type Judgment = met | unmet(Text) | unknown(Cause)
 
 internal fn judge<Fact: Owned>(need: Need, answer: read Answer<Fact>?) -> Judgment {
