@@ -1,6 +1,6 @@
 // Takes a list of records through the rules, a round of lookups at a time.
 import ./ledger { Answer, AnswerError, Ledger, Lookup }
-import ./progress { Progress, awaits_nothing, stays_sound }
+import ./progress { Progress, awaits_nothing, is_verdict_for, stays_sound }
 import ./requests { Request, pack, times_requested }
 import ./rules { Rules }
 import ./verdict { Verdict }
@@ -166,6 +166,9 @@ pub fn Batch.answer_failed(edit self, request: Request<Kind>, reason: Str) fails
 // time, as at a deadline, and each lookup that's still needed then becomes a gap.
 pub fn Batch.finish(take self) -> List<Verdict<Kind>> {
   claim result.size == old @records.size
+  claim every at, progress in old @records {
+    is_verdict_for(progress.record, result[at], old @rules, old @ledger)
+  }
 
   // If the last round asked nothing and every question has its answer, none was left unasked.
   claim if (old self).is_settled() {
@@ -193,7 +196,7 @@ fn conclude<Record: Owned, Kind: Key + Copy + Owned, Fact: Owned>(
   proved require every progress in records { progress.is_sound(rules, ledger) }
 
   claim result.size == records.size and has_same_records(records, old records)
-  claim every at, progress in records { progress.deserves(result[at], rules, ledger) }
+  claim every at, progress in records { progress.ends_with(result[at], rules, ledger) }
   claim every at, progress in old records {
     if progress.is_advanced(rules.stages.size, rules, ledger) { identical(records[at], progress) }
   }

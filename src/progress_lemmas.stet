@@ -112,3 +112,68 @@ internal proof fn awaits_nothing<Record: Owned, Kind: Key + Copy + Owned, Fact: 
     every gap in progress.gaps_before(count, rules, ledger) { gap.cause is not :unanswered }
   }
 }
+
+// A record gets the same verdict in any two batches that have the same answers to its own lookups,
+// whatever else they hold, and whenever those answers came.
+pub proof fn verdict_is_independent<Record: Owned, Kind: Key + Copy + Owned, Fact: Owned>(
+  rules: Rules<Record, Kind, Fact>,
+  first: Progress<Record, Kind, Fact>,
+  first_ledger: Ledger<Kind, Fact>,
+  first_verdict: Verdict<Kind>,
+  second: Progress<Record, Kind, Fact>,
+  second_ledger: Ledger<Kind, Fact>,
+  second_verdict: Verdict<Kind>,
+) {
+  require identical(first.record, second.record)
+  require first.ends_with(first_verdict, rules, first_ledger)
+  require second.ends_with(second_verdict, rules, second_ledger)
+  require every outcome in first.outcomes { has_same_answers(outcome, first_ledger, second_ledger) }
+
+  claim first_verdict == second_verdict
+
+  same_outcomes(rules.stages.size, rules, first, first_ledger, second, second_ledger)
+  prove every index, rule in rules.stages {
+    outcome = first.outcomes[index]
+    problems_of(rule, outcome, first_ledger) == problems_of(rule, outcome, second_ledger)
+      and gaps_of(rule, outcome, first_ledger) == gaps_of(rule, outcome, second_ledger)
+  }
+
+  prove every count in 0..=rules.stages.size {
+    first.problems_before(count, rules, first_ledger)
+      == second.problems_before(count, rules, second_ledger)
+  }
+
+  prove every count in 0..=rules.stages.size {
+    first.gaps_before(count, rules, first_ledger) == second.gaps_before(count, rules, second_ledger)
+  }
+}
+
+proof fn same_outcomes<Record: Owned, Kind: Key + Copy + Owned, Fact: Owned>(
+  count: Int,
+  rules: Rules<Record, Kind, Fact>,
+  first: Progress<Record, Kind, Fact>,
+  first_ledger: Ledger<Kind, Fact>,
+  second: Progress<Record, Kind, Fact>,
+  second_ledger: Ledger<Kind, Fact>,
+) {
+  require identical(first.record, second.record), 0 <= count <= rules.stages.size
+  require first.is_sound(rules, first_ledger),
+    first.is_advanced(rules.stages.size, rules, first_ledger)
+  require second.is_sound(rules, second_ledger),
+    second.is_advanced(rules.stages.size, rules, second_ledger)
+  require every outcome in first.outcomes { has_same_answers(outcome, first_ledger, second_ledger) }
+
+  claim every index in 0..count { identical(first.outcomes[index], second.outcomes[index]) }
+
+  if count > 0 {
+    last = count - 1
+    same_outcomes(last, rules, first, first_ledger, second, second_ledger)
+    same_facts(rules.stages[last].after, rules, first, first_ledger, second, second_ledger)
+    prove every earlier in rules.stages[last].after {
+      first.passed(earlier, rules, first_ledger) == second.passed(earlier, rules, second_ledger)
+    }
+
+    prove (first.outcomes[last] is :not_run) == (second.outcomes[last] is :not_run)
+    prove identical(first.outcomes[last], second.outcomes[last])
+  }
+}

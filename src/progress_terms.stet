@@ -232,6 +232,30 @@ internal spec fn Progress.deserves(
     }
 }
 
+// Every stage that these answers allow has run, and the verdict follows from them.
+internal spec fn Progress.ends_with(
+  self,
+  verdict: Verdict<Kind>,
+  rules: Rules<Record, Kind, Fact>,
+  ledger: Ledger<Kind, Fact>,
+) -> Bool {
+  @is_sound(rules, ledger)
+    and @is_advanced(rules.stages.size, rules, ledger)
+    and @deserves(verdict, rules, ledger)
+}
+
+// Only one verdict meets this, as verdict_is_independent shows.
+internal spec fn is_verdict_for<Record: Owned, Kind: Key + Copy + Owned, Fact: Owned>(
+  record: Record,
+  verdict: Verdict<Kind>,
+  rules: Rules<Record, Kind, Fact>,
+  ledger: Ledger<Kind, Fact>,
+) -> Bool {
+  any progress: Progress<Record, Kind, Fact> {
+    identical(progress.record, record) and progress.ends_with(verdict, rules, ledger)
+  }
+}
+
 spec fn Progress.has_stages_before(
   self,
   rule: Rule<Record, Kind, Fact>,
