@@ -199,3 +199,42 @@ test "so does a long chain, in every world of two keys" {
   regions: [Reply; 3] = [each(Reply.all), each(Reply.all), :missing]
   compare(long_chain, [[:a], [:b], [:a, :b], [:c], []], [accounts, regions], 2, each(false, true))
 }
+
+// Gives some of the world's answers with rounds between them, and then finishes at once.
+fn compare_cut_short(steps: [Step], rows: [List<Word>], world: World, answer_count: Int) {
+  stages = plan(steps)
+  var batch = Batch.new(declare(stages, 2), copy rows)
+  var open = List<Lookup<Source>>(), heard: World = [[:silent; 3]; 2]
+  for _ in 0..answer_count {
+    for request in batch.next_round() else [] {
+      open.append(request.keys.map(key => Lookup { kind: request.kind, key }))
+    }
+
+    if open.is_empty() { break }
+    lookup = open.remove(Sim.below(open.size))
+    word = Word.from_name(lookup.key) else panic("every key is a Word")
+    reply = world[Int(lookup.kind)][Int(word)]
+    heard[Int(lookup.kind)][Int(word)] = reply
+    if answer_for(reply) is some(answer) { batch.answer(lookup.kind, lookup.key, answer) }
+  }
+
+  var needed = Set<Lookup<Source>>()
+  expect batch.finish() == rows.map(row => model(stages, row, heard, edit needed))
+}
+
+// There are only six questions.
+type AnswerCount = Int where 0 <= it <= 6
+
+test "a batch that's finished early has the model's verdicts for the answers so far" (
+  steps: Steps,
+  rows: Rows,
+  world: World,
+  answer_count: AnswerCount,
+) {
+  compare_cut_short(
+    if each(true, false) { steps[..] } else { long_chain[..] },
+    rows.map(row => row),
+    world,
+    answer_count,
+  )
+}
