@@ -45,6 +45,10 @@ internal fn Progress.advance(
 
   for index, rule in rules.stages {
     invariant @is_sound(rules, ledger)
+    invariant every lookup in needed {
+      (old needed).has(lookup) or @has_reason_to_ask(lookup, rules)
+    }
+
     invariant every lookup in old needed { needed.has(lookup) }
     invariant if (old self).has_asked_all(ledger, []) { @has_asked_all(ledger, needed) }
     invariant @stages_left() < (old self).stages_left()
@@ -59,6 +63,12 @@ internal fn Progress.advance(
       spec before = self
       @outcomes[index] = outcome
       proof runs_soundly(before, self, index, rules, ledger)
+
+      // A lookup only runs after its field's local checks, and no stage runs twice.
+      prove if @outcomes[index] is :needs(_) { passes_local_checks(@record, rule.field, rules) }
+      prove every lookup: Lookup<Kind> {
+        if before.has_reason_to_ask(lookup, rules) { @has_reason_to_ask(lookup, rules) }
+      }
     }
   }
 }
