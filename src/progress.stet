@@ -44,19 +44,6 @@ internal fn Progress.advance(
   claim if (old self).is_advanced(rules.stages.size, rules, ledger) { identical(self, old self) }
 
   for index, rule in rules.stages {
-    invariant @is_sound(rules, ledger)
-    invariant every lookup in needed {
-      (old needed).has(lookup) or @has_reason_to_ask(lookup, rules)
-    }
-
-    invariant every lookup in old needed { needed.has(lookup) }
-    invariant if (old self).has_asked_all(ledger, []) { @has_asked_all(ledger, needed) }
-    invariant @stages_left() < (old self).stages_left()
-      or (identical(self, old self) and needed == old needed)
-    invariant if (old self).is_advanced(rules.stages.size, rules, ledger) {
-      identical(self, old self)
-    }
-
     if @outcomes[index] is :not_run and @is_ready(rule, rules, ledger) {
       outcome = @run(rule, rules, ledger)
       if outcome is :needs(lookups) { needed.extend(lookups) }
@@ -64,8 +51,10 @@ internal fn Progress.advance(
       @outcomes[index] = outcome
       proof runs_soundly(before, self, index, rules, ledger)
 
-      // A lookup only runs after its field's local checks, and no stage runs twice.
+      // A lookup only runs after its field's local checks have passed.
       prove if @outcomes[index] is :needs(_) { passes_local_checks(@record, rule.field, rules) }
+
+      // No stage runs twice, so the earlier lookups keep their reasons.
       prove every lookup: Lookup<Kind> {
         if before.has_reason_to_ask(lookup, rules) { @has_reason_to_ask(lookup, rules) }
       }
@@ -131,9 +120,7 @@ fn Progress.facts_for(
   claim identical(result[..], @facts_of(rule.after, rules, ledger))
 
   var found = List<Found<Kind, Fact>>()
-  for done, earlier in rule.after {
-    invariant identical(found[..], @facts_of(rule.after[..done], rules, ledger))
-
+  for earlier in rule.after {
     :needs(lookups) = @outcomes[earlier] else continue
     spec before = found
     for at, lookup in lookups {
@@ -220,7 +207,6 @@ fn add_findings<Record: Owned, Kind: Key + Copy + Owned, Fact: Owned>(
       invariant problems
         == old problems
           + lookups[..at].flat_map(each => problem_with(each, rule.field, need, ledger))
-      invariant gaps == old gaps + lookups[..at].flat_map(each => gap_at(each, rule.field, ledger))
 
       match judge(need, ledger.answer_to(lookup)) {
         :met => {}

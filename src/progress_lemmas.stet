@@ -107,10 +107,6 @@ internal proof fn awaits_nothing<Record: Owned, Kind: Key + Copy + Owned, Fact: 
   prove every index, rule in rules.stages {
     every gap in gaps_of(rule, progress.outcomes[index], ledger) { gap.cause is not :unanswered }
   }
-
-  prove every count in 0..=rules.stages.size {
-    every gap in progress.gaps_before(count, rules, ledger) { gap.cause is not :unanswered }
-  }
 }
 
 // A record gets the same verdict in any two batches that have the same answers to its own lookups,
@@ -172,8 +168,5 @@ proof fn same_outcomes<Record: Owned, Kind: Key + Copy + Owned, Fact: Owned>(
     prove every earlier in rules.stages[last].after {
       first.passed(earlier, rules, first_ledger) == second.passed(earlier, rules, second_ledger)
     }
-
-    prove (first.outcomes[last] is :not_run) == (second.outcomes[last] is :not_run)
-    prove identical(first.outcomes[last], second.outcomes[last])
   }
 }

@@ -29,6 +29,7 @@ spec fn is_outcome_of<Record: Owned, Kind: Key + Copy + Owned, Fact: Owned>(
   }
 }
 
+// A stage's function can't be given more facts than a List holds.
 const max_list_size = 1 << 48
 
 // All that these stages found, in the order of the stages and then of their keys.
@@ -96,7 +97,7 @@ spec fn Progress.passed(
     and is_pass(rules.stages[index], @outcomes[index], ledger)
 }
 
-// A stage has run only if all those that it follows have passed.
+// A stage has run only if all those that it follows have passed, and it was shown their facts.
 internal spec fn Progress.is_sound(
   self,
   rules: Rules<Record, Kind, Fact>,
