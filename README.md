@@ -77,6 +77,8 @@ demo/main.stet goes further, with a check across fields, a reference that mustn'
 
 The last two belong to the same field as `previous`. If one reads other fields too, pass those fields or their stages as `also_after: [...]`, since the package can't see what your function reads. That function is given the record, and the facts found by every stage that it follows, directly or not. It has to be a named function, which may have some arguments filled in, as in `max_length(_, 40)`.
 
+Use a Stage only with the Rules that returned it, or a later copy of them. Rules that don't have that stage panic.
+
 ## Running a batch
 | Call | What it does |
 |-|-|
@@ -92,20 +94,39 @@ Answers may come in any order, and after later rounds. One is refused if its que
 A million records with two stages of lookups take about a second and 350 MB.
 
 ## What's proved
-- No question is returned twice in one batch, and an answer never changes once it's recorded.
-- Every question that's returned is needed by a stage of some record, and that stage's field passed its local checks on that record.
-- A record is valid exactly when all of its stages passed, and a lookup passes only on a `:found` or a `:missing` that meets its need.
-- A record is invalid exactly when a check objected, or a `:found` or a `:missing` went against a need, and each of its problems comes from one of those. So a lookup that wasn't completed is never a pass or proof of absence.
-- Nothing is recorded as missing unless you answered so, or left it out of an exhaustive reply.
-- A request has at least one key, and no more than its kind's limit.
-- No index is out of range (for the types of test/large.stet).
+Stages
+- A stage follows those that you named and all that they follow, and no others. It runs only once they've all passed, and is shown just the facts that they found, in order.
+- A stage's lookups are exactly the keys that its function returned, byte for byte. A check's objection is reported with the message that it returned, even an empty one.
 
-The package is generic, and the proofs are checked for Int and for the types and rules of the demo and test/large.stet. That a Stage belongs to its Rules is checked on every call.
+Questions
+- No question is returned twice in one batch.
+- Every question that's returned is needed by a stage of some record, and that stage's field passed its local checks on that record.
+- `next_round` runs every stage that the answers allow, and returns each of their lookups that hasn't been asked. If it returns none when every question has its answer, no verdict has an unanswered gap.
+- A batch ends: each round that asks anything runs a stage for some record, and none runs twice.
+- A request has at least one key, and no more than its kind's limit. Setting one kind's limit leaves the others alone.
+
+Answers
+- An answer is accepted exactly when its question was asked and has none yet, and it never changes once it's recorded.
+- A reply to a whole request is recorded in full, or not at all if it's refused, and touches no other question. Nothing is recorded as missing unless you answered so, or left it out of an exhaustive reply.
+
+Verdicts
+- Each record gets its own verdict, in order. It's valid exactly when all of its stages passed, and a lookup passes only on a `:found` or a `:missing` that meets its need.
+- A record is invalid exactly when a check objected, or a `:found` or a `:missing` went against a need. Its problems are just those, and its gaps are just its lookups that failed or have no answer. So a lookup that wasn't completed is never a pass or proof of absence.
+- A verdict depends only on the rules, the record and the answers to its own lookups, and not on the rest of the batch or the order of the answers.
+
+### Where the proofs stop
+- The package is generic, and the proofs are checked for Int and for the types and rules of the demo and test/large.stet. That no index is out of range is proved for those of test/large.stet.
+- They suppose that your functions return, without a panic or an endless loop.
+- They can't see which fields your function reads. One that you leave out of `also_after` isn't waited for.
+- The claims read the questions and answers through `Ledger.was_asked` and `Ledger.answer_to`, which are one line each and are shared with the code.
+
+## What's checked as it runs
+That a Stage belongs to the Rules that it's passed to is checked on every call. It's proved that one which gets through stands for a stage of the field that it was declared for. The rest of the comparison, which NOTES.md describes, is only tested, and so is that a Stage is always accepted by its own Rules.
 
 ## What's only tested
-- That a field keeps the checks that it was given, that a stage is shown the right facts, and that it asks about the keys and reports the message that its function returned.
-- That everything a record needs is asked for, in the fewest requests, and that a batch whose rounds are answered in full takes no more rounds than it has lookup stages.
-- The gaps in a verdict, and that it doesn't depend on the rest of the batch or the order of the answers.
-- That a reply to a whole request is recorded in full, or not at all if it's refused.
+- That a field keeps the very checks that it was given. The proofs about local checks start from those that it kept.
+- That a round has the fewest requests, and the order of its kinds and keys.
+- That a batch whose rounds are answered in full takes no more rounds than it has lookup stages.
+- Which error a refused call fails with, and the errors' messages.
 
-tests/model.tests compares the package with a plain model, on generated rules, records and answers.
+tests/model.tests compares the package with a plain model, on generated rules, records and answers, including batches that are finished early. tests/extremes.tests has odd keys and messages, and hundreds of stages.

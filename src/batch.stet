@@ -170,7 +170,7 @@ pub fn Batch.finish(take self) -> List<Verdict<Kind>> {
     is_verdict_for(progress.record, result[at], old @rules, old @ledger)
   }
 
-  // If the last round asked nothing and every question has its answer, none was left unasked.
+  // If every question had its answer by the last next_round, nothing is left unanswered.
   claim if (old self).is_settled() {
     every verdict in result { not verdict.awaits_answer() }
   }
