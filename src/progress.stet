@@ -52,7 +52,7 @@ internal fn Progress.advance(
       proof runs_soundly(before, self, index, rules, ledger)
 
       // A lookup only runs after its field's local checks have passed.
-      prove if @outcomes[index] is :needs(_) { passes_local_checks(@record, rule.field, rules) }
+      prove if @outcomes[index] is :needs(_) { may_look_up(@record, rule, rules) }
 
       // No stage runs twice, so the earlier lookups keep their reasons.
       prove every lookup: Lookup<Kind> {

@@ -55,6 +55,11 @@ pub type Rules<Record: Owned, Kind: Key + Copy + Owned, Fact: Owned> {
 
   claim every rule in @stages { is_rising(rule.after) }
 
+  // Nothing holds up the checks that a field was declared with.
+  claim every rule in @stages {
+    if rule.work is :local(_) { rule.after.is_empty() }
+  }
+
   // Every other stage of a field follows that field's local checks.
   claim every index, rule in @stages {
     every first, other in @stages {

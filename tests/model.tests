@@ -15,7 +15,7 @@ type World = [[Reply; 3]; 2]
 
 type KeysFrom = row | facts
 type Want = present | absent | either
-type Job = field(Word?) | look_up(Source, KeysFrom, Want) | check(Word)
+type Job = field(Word?) | look_up(Source, KeysFrom, Want) | check(Word) | check_row(Word)
 
 // Picks count back from the latest stage, and wrap around.
 data Step { job: Job, previous: u8, also_after: u8? }
@@ -27,6 +27,10 @@ fn row_lacks(row: List<Word>, banned: Word?) -> Text? {
 
 fn facts_lack(_row: List<Word>, found: [Found<Source, Word>], banned: Word) -> Text? {
   if found.any(each => each.fact == banned) { "found {banned} in {found.size}" } else { none }
+}
+
+fn still_lacks(row: List<Word>, _found: [Found<Source, Word>], banned: Word) -> Text? {
+  row_lacks(row, banned)
 }
 
 fn keys_from(row: List<Word>, found: [Found<Source, Word>], origin: KeysFrom) -> List<Text> {
@@ -57,6 +61,7 @@ fn declare(stages: [(Job, List<Int>)], limit: SmallLimit) -> Rules<List<Word>, S
     handles.push(match job {
       :field(banned) => rules.field("field {index}", [row_lacks(_, banned)])
       :check(banned) => rules.check(earlier[0], facts_lack(_, _, banned), earlier[1..])
+      :check_row(banned) => rules.check(earlier[0], still_lacks(_, _, banned), earlier[1..])
       :look_up(kind, origin, want) => {
         need: Need = match want {
           :present => :present("missing")
@@ -93,6 +98,25 @@ fn follows(stages: [(Job, List<Int>)], later: Int, earlier: Int) -> Bool {
   stages[later].1.any(at => at == earlier or follows(stages, at, earlier))
 }
 
+// Returns the fields that can be seen to be wrong without a lookup.
+fn wrong_on_sight(stages: [(Job, List<Int>)], row: [Word]) -> Set<Text> {
+  var passed = Set<Int>(), wrong = Set<Text>()
+  for index, (job, followed) in stages {
+    if job is :look_up(_, _, _) or not followed.all(at => passed.has(at)) { continue }
+    if row.any(word => job == :field(word) or job == :check_row(word)) {
+      wrong.add(field_name(stages, index))
+    } else {
+      passed.add(index)
+    }
+  }
+
+  wrong
+}
+
+fn reads_any(stages: [(Job, List<Int>)], index: Int, fields: Set<Text>) -> Bool {
+  fields.has(field_name(stages, index)) or stages[index].1.any(at => reads_any(stages, at, fields))
+}
+
 // Returns a row's verdict, and adds the questions that it needs to asked.
 fn model(
   stages: [(Job, List<Int>)],
@@ -102,8 +126,10 @@ fn model(
 ) -> Verdict<Source> {
   var problems = List<Problem>(), gaps = List<Gap<Source>>()
   var passed = Set<Int>(), facts = List<(Int, Word)>()
+  wrong = wrong_on_sight(stages, row)
   for index, (job, followed) in stages {
     if not followed.all(at => passed.has(at)) { continue }
+    if job is :look_up(_, _, _) and reads_any(stages, index, wrong) { continue }
     field = field_name(stages, index)
     known = facts.filter(((at, _)) => follows(stages, index, at)).map(((_, fact)) => fact)
     findings_before = problems.size + gaps.size
@@ -113,6 +139,9 @@ fn model(
       }
       :check(banned) => if known.has(banned) {
         problems.push(Problem { field, message: "found {banned} in {known.size}" })
+      }
+      :check_row(banned) => if row.has(banned) {
+        problems.push(Problem { field, message: "has {banned}" })
       }
       :look_up(kind, origin, want) => for word in (if origin == :row { row } else { known[..] }) {
         lookup = Lookup { kind, key: "{word}" }
