@@ -1,6 +1,7 @@
 # Notes
 
 ## Open questions about the spec
+- **What is a "local check"?** Any check that follows no lookup, whether it was given to `field` or to `check`. So a failed `check` on the record stops its field's lookups even if they weren't declared to follow it. The alternative is to count only those given to `field`, which asks about fields that are already known to be wrong.
 - **Does a record that's already invalid still get lookups?** The spec only rules them out for the field that failed. So its other fields go on, and one batch finds all of a record's problems.
 - **What is a record that has both a problem and a lookup that couldn't be completed?** It's invalid, since no answer could save it. The verdict lists that lookup too.
 - **Is a failed lookup retried?** No, since that would ask the same question twice. A caller retries before it answers, or puts the unverifiable records in a new batch.
@@ -18,7 +19,8 @@
 - Two lookups are the same question if their kinds are equal and their keys match byte for byte. A rule that wants "Ann" and "ann" to be one has to normalize its keys.
 - A key that a stage returns twice is asked once, but its fact, problem or gap is listed twice.
 - All of a field's local checks run, even after one has failed.
-- A stage that's held up by an earlier one adds nothing to the verdict.
+- A `check` that's held up by another field hasn't failed, so it doesn't stop the lookups that don't follow it.
+- A stage that's held up by another adds nothing to the verdict.
 - Problems, gaps and the facts that a stage is shown are in the order that the stages were declared, and then that of their keys.
 - Within a round, a kind's requests are next to each other. Kinds and keys are in the order that they were first needed.
 - Declaring two fields with one name fails.

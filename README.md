@@ -77,12 +77,14 @@ demo/main.stet goes further, with a check across fields, a reference that mustn'
 
 The last two belong to the same field as `previous`. If one reads other fields too, pass those fields or their stages as `also_after: [...]`, since the package can't see what your function reads. That function is given the record, and the facts found by every stage that it follows, directly or not. It has to be a named function, which may have some arguments filled in, as in `max_length(_, 40)`.
 
+A field's *local checks* are those that you passed to `field`, and each of its `check` stages that follows no lookup. If one objects, the record gets no lookups for that field, or for a stage that follows that field by `also_after`. That's so even if the lookup doesn't follow the check, or was declared before it.
+
 Use a Stage only with the Rules that returned it, or a later copy of them. Rules that don't have that stage panic.
 
 ## Running a batch
 | Call | What it does |
 |-|-|
-| `Batch.new(rules, records)` | Starts a batch. The rules can be used again for another. |
+| `Batch.new(rules, records)` | Starts a batch, and runs the local checks. The rules can be used again for another. |
 | `next_round()` | Returns the requests that are needed next, or none if there's nothing new to ask. It visits every record, so call it once a round and not after each answer. |
 | `answer(kind, key, answer)` | Answers one key with `:found(fact)`, `:missing` or `:failed(reason)`. |
 | `answer_exhaustively(request, found)` | Answers a request with a Map of all that exists. **Keys that it leaves out are missing,** so never pass a reply that may have been cut short. |
@@ -100,8 +102,8 @@ Stages
 
 Questions
 - No question is returned twice in one batch.
-- Every question that's returned is needed by a stage of some record, and that stage's field passed its local checks on that record.
-- `next_round` runs every stage that the answers allow, and returns each of their lookups that hasn't been asked. If it returns none when every question has its answer, no verdict has an unanswered gap.
+- Every question that's returned is needed by a stage of some record, and no local check objects to that record's field, or to the field of any stage that it follows.
+- `next_round` runs every other stage that the answers allow, and returns each of their lookups that hasn't been asked. If it returns none when every question has its answer, no verdict has an unanswered gap.
 - A batch ends: each round that asks anything runs a stage for some record, and none runs twice.
 - A request has at least one key, and no more than its kind's limit. Setting one kind's limit leaves the others alone.
 

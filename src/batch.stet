@@ -23,6 +23,7 @@ pub unique type Batch<Record: Owned, Kind: Key + Copy + Owned, Fact: Owned> {
     identical(@rules, old @rules) and has_same_records(@records, old @records)
   }
 
+// Starts a batch, and runs each record's local checks.
 pub fn Batch.new(
   take rules: Rules<Record, Kind, Fact>,
   take records: List<Record>,
@@ -31,9 +32,15 @@ pub fn Batch.new(
   claim every at, progress in result.records { identical(progress.record, (old records)[at]) }
   claim every lookup: Lookup<Kind> { not result.ledger.was_asked(lookup) }
 
+  ledger = Ledger<Kind, Fact>.new()
   var started = List<Progress<Record, Kind, Fact>>()
-  for record in take records { started.push(Progress.new(record, rules.stages.size)) }
-  Batch { rules, records: started, ledger: Ledger.new() }
+  for record in take records {
+    invariant every progress in started { progress.is_sound(rules, ledger) }
+
+    started.push(Progress.new(record, rules, ledger))
+  }
+
+  Batch { rules, records: started, ledger }
 }
 
 // Runs everything that the answers so far allow, and returns the lookups that are needed next, or

@@ -11,14 +11,79 @@ internal type Outcome<Kind: Key + Copy + Owned> =
   | not_run
   | checked(List<Problem>)
   | needs(List<Lookup<Kind>>)
+  | withheld  // A lookup that will never run, since a field that it reads failed a local check.
 
 internal type Progress<Record: Owned, Kind: Key + Copy + Owned, Fact: Owned> {
   internal readonly record: Record,
   internal readonly outcomes: List<Outcome<Kind>>,  // One for each stage.
 }
 
-internal fn Progress.new(take record: Record, stage_count: Size) -> Progress<Record, Kind, Fact> {
-  Progress { record, outcomes: List.filled(stage_count, Outcome<Kind>.not_run) }
+// Runs all of the record's local checks before any lookup, since a lookup needn't follow them, and
+// may have been declared first.
+internal fn Progress.new(
+  take record: Record,
+  rules: Rules<Record, Kind, Fact>,
+  ledger: Ledger<Kind, Fact>,
+) -> Progress<Record, Kind, Fact> {
+  claim identical(result.record, old record) and result.is_sound(rules, ledger)
+  claim every outcome in result.outcomes { outcome is not :needs(_) }
+
+  outcomes = List.filled(rules.stages.size, Outcome<Kind>.not_run)
+  var progress = Progress<Record, Kind, Fact> { record, outcomes }
+  wrong_fields = progress.run_local_checks(rules, ledger)
+  for index, rule in rules.stages {
+    if rule.work is :lookup(_, _, _) and rules.reads_any(rule, wrong_fields) {
+      progress.outcomes[index] = :withheld
+    }
+  }
+
+  progress
+}
+
+// Runs the checks that follow no lookup, and returns the fields that they object to.
+fn Progress.run_local_checks(
+  edit self,
+  rules: Rules<Record, Kind, Fact>,
+  ledger: Ledger<Kind, Fact>,
+) -> Set<Text> {
+  proved require @outcomes.size == rules.stages.size
+  proved require every outcome in @outcomes { outcome is :not_run }
+
+  claim identical(@record, old @record) and @outcomes.size == rules.stages.size
+  claim every index, rule in rules.stages {
+    is_local_outcome_of(rule, @record, rules, @outcomes[index])
+  }
+
+  claim every field: Text {
+    result.has(field) == not passes_local_checks(@record, field, rules)
+  }
+
+  var wrong_fields = Set<Text>()
+  for index, rule in rules.stages {
+    invariant identical(@record, old @record) and @outcomes.size == rules.stages.size
+    invariant every done in 0..index {
+      is_local_outcome_of(rules.stages[done], @record, rules, @outcomes[done])
+    }
+
+    invariant every later in index..rules.stages.size { @outcomes[later] is :not_run }
+    invariant every field: Text {
+      wrong_fields.has(field) == any done in 0..index {
+        rules.stages[done].field == field and fails_locally(@record, rules.stages[done], rules)
+      }
+    }
+
+    prove every earlier in rule.after {
+      @passed(earlier, rules, ledger) == passes_locally(@record, earlier, rules)
+    }
+
+    if rule.work is not :lookup(_, _, _) and @is_ready(rule, rules, ledger) {
+      prove @facts_of(rule.after, rules, ledger).is_empty()
+      @outcomes[index] = @run(rule, rules, ledger)
+      if not has_passed(rule, @outcomes[index], ledger) { wrong_fields.add(rule.field) }
+    }
+  }
+
+  wrong_fields
 }
 
 // Runs each stage that has become ready, and adds its lookups to needed. One pass is enough, since
@@ -156,8 +221,8 @@ fn has_passed<Record: Owned, Kind: Key + Copy + Owned, Fact: Owned>(
   }
 }
 
-// A stage that hasn't run adds nothing. It's held up by an earlier one, whose problem or gap is in
-// the verdict.
+// A stage that hasn't run adds nothing. It's held up by another, whose problem or gap is in the
+// verdict.
 internal fn Progress.verdict(
   self,
   rules: Rules<Record, Kind, Fact>,
@@ -169,8 +234,9 @@ internal fn Progress.verdict(
 
   var problems = List<Problem>(), gaps = List<Gap<Kind>>()
   for index, rule in rules.stages {
-    invariant (problems.is_empty() and gaps.is_empty())
-      == every done in 0..index { @passed(done, rules, ledger) }
+    invariant @outcomes.has(:withheld)
+      or (problems.is_empty() and gaps.is_empty())
+        == every done in 0..index { @passed(done, rules, ledger) }
     invariant problems.is_empty()
       == every done in 0..index { not is_failure(rules.stages[done], @outcomes[done], ledger) }
     invariant problems == @problems_before(index, rules, ledger)
@@ -196,7 +262,7 @@ fn add_findings<Record: Owned, Kind: Key + Copy + Owned, Fact: Owned>(
   claim problems.size >= old problems.size and gaps.size >= old gaps.size
   claim (problems.size > old problems.size) == is_failure(rule, outcome, ledger)
   claim (problems.size == old problems.size and gaps.size == old gaps.size)
-    == (outcome is :not_run or is_pass(rule, outcome, ledger))
+    == (not has_run(outcome) or is_pass(rule, outcome, ledger))
   claim every problem in problems {
     (old problems).has(problem) or is_evidence_of(problem, rule, outcome, ledger)
   }

@@ -43,7 +43,7 @@ internal proof fn stays_sound<Record: Owned, Kind: Key + Copy + Owned, Fact: Own
   claim progress.is_sound(rules, after)
 
   prove every index, rule in rules.stages {
-    if progress.outcomes[index] is not :not_run {
+    if has_run(progress.outcomes[index]) {
       identical(
         progress.facts_of(rule.after, rules, before),
         progress.facts_of(rule.after, rules, after),
@@ -81,7 +81,7 @@ proof fn runs_soundly<Record: Owned, Kind: Key + Copy + Owned, Fact: Owned>(
   claim after.is_sound(rules, ledger)
 
   prove every index, rule in rules.stages {
-    if after.outcomes[index] is not :not_run {
+    if has_run(after.outcomes[index]) {
       identical(
         before.facts_of(rule.after, rules, ledger),
         after.facts_of(rule.after, rules, ledger),

@@ -79,7 +79,7 @@ spec fn is_pass<Record: Owned, Kind: Key + Copy + Owned, Fact: Owned>(
   ledger: Ledger<Kind, Fact>,
 ) -> Bool {
   match outcome {
-    :not_run => false
+    :not_run | :withheld => false
     :checked(problems) => problems.is_empty()
     :needs(lookups) => rule.work is :lookup(_, _, need)
       and every lookup in lookups { is_met(need, lookup, ledger) }
@@ -103,11 +103,42 @@ internal spec fn Progress.is_sound(
   rules: Rules<Record, Kind, Fact>,
   ledger: Ledger<Kind, Fact>,
 ) -> Bool {
-  @outcomes.size == rules.stages.size and every index, rule in rules.stages {
-    if @outcomes[index] is not :not_run {
+  @heeds_local_checks(rules) and every index, rule in rules.stages {
+    if has_run(@outcomes[index]) {
       is_outcome_of(rule, @record, @facts_of(rule.after, rules, ledger), @outcomes[index])
         and every earlier in rule.after { @passed(earlier, rules, ledger) }
     }
+  }
+}
+
+spec fn has_run<Kind: Key + Copy + Owned>(outcome: Outcome<Kind>) -> Bool {
+  outcome is :checked(_) | :needs(_)
+}
+
+// Each local check that fails has its problem, and just the lookups that this forbids are withheld.
+spec fn Progress.heeds_local_checks(self, rules: Rules<Record, Kind, Fact>) -> Bool {
+  @outcomes.size == rules.stages.size and every index, rule in rules.stages {
+    (if fails_locally(@record, rule, rules) {
+      @outcomes[index] is :checked(problems) and not problems.is_empty()
+    })
+      and (@outcomes[index] is :withheld)
+        == (rule.work is :lookup(_, _, _) and not may_look_up(@record, rule, rules))
+  }
+}
+
+// The outcome is what the stage's check returns if it follows only checks that pass. Otherwise the
+// stage hasn't run.
+spec fn is_local_outcome_of<Record: Owned, Kind: Key + Copy + Owned, Fact: Owned>(
+  rule: Rule<Record, Kind, Fact>,
+  record: Record,
+  rules: Rules<Record, Kind, Fact>,
+  outcome: Outcome<Kind>,
+) -> Bool {
+  if rule.work is not :lookup(_, _, _)
+      and every earlier in rule.after { passes_locally(record, earlier, rules) } {
+    is_outcome_of(rule, record, [], outcome)
+  } else {
+    outcome is :not_run
   }
 }
 
@@ -230,7 +261,7 @@ spec fn is_failure<Record: Owned, Kind: Key + Copy + Owned, Fact: Owned>(
   ledger: Ledger<Kind, Fact>,
 ) -> Bool {
   match outcome {
-    :not_run => false
+    :not_run | :withheld => false
     :checked(problems) => not problems.is_empty()
     :needs(lookups) => rule.work is :lookup(_, _, need)
       and any lookup in lookups { is_disproved(need, lookup, ledger) }
@@ -244,7 +275,7 @@ spec fn is_evidence_of<Record: Owned, Kind: Key + Copy + Owned, Fact: Owned>(
   ledger: Ledger<Kind, Fact>,
 ) -> Bool {
   match outcome {
-    :not_run => false
+    :not_run | :withheld => false
     :checked(problems) => problems.has(problem)
     :needs(lookups) => rule.work is :lookup(_, _, need) and any lookup in lookups {
       problem.key == lookup.key and is_disproved(need, lookup, ledger)

@@ -138,6 +138,9 @@ pub fn Rules.look_up(
 
 // Adds a stage to the same field as previous, which checks the record against the facts that were
 // found by the stages that this one follows. The check returns what's wrong, or none.
+//
+// If it follows no lookup, it's one of the field's local checks. When it objects, nothing is looked
+// up for that field, even by a stage that doesn't follow it.
 pub fn Rules.check(
   edit self,
   previous: Stage,
@@ -179,6 +182,13 @@ fn Rules.add(
 
   @stages.push(Rule { field: @stages[previous.index].field, after, work })
   @stage_at(@stages.size - 1)
+}
+
+// A stage may read its own field, and the field of each stage that it follows.
+internal fn Rules.reads_any(self, rule: Rule<Record, Kind, Fact>, fields: Set<Text>) -> Bool {
+  proved require every earlier in rule.after { earlier < @stages.size }
+
+  fields.has(rule.field) or rule.after.any(earlier => fields.has(@stages[earlier].field))
 }
 
 fn Rules.has(self, stage: Stage) -> Bool {
