@@ -5,6 +5,7 @@
 - **Does a record that's already invalid still get lookups?** The spec only rules them out for the field that failed. So its other fields go on, and one batch finds all of a record's problems.
 - **What is a record that has both a problem and a lookup that couldn't be completed?** It's invalid, since no answer could save it. The verdict lists that lookup too.
 - **Is a failed lookup retried?** No, since that would ask the same question twice. A caller retries before it answers, or puts the unverifiable records in a new batch.
+- **Should a Stage from other Rules always be refused?** Today it gets through if those differ only in kinds or filled-in arguments, and what follows it may then be shown another kind's facts. Comparing them would take a `Stage<Record, Kind, Fact>`, which breaks callers that name the type.
 - **What is "limited in size"?** Each request, by its number of keys. A round has as many requests as it needs.
 
 ## Rules that must always hold

@@ -79,7 +79,7 @@ The last two belong to the same field as `previous`. If one reads other fields t
 
 A field's *local checks* are those that you passed to `field`, and each of its `check` stages that follows no lookup. If one objects, the record gets no lookups for that field, or for a stage that follows that field by `also_after`. That's so even if the lookup doesn't follow the check, or was declared before it.
 
-Use a Stage only with the Rules that returned it, or a later copy of them. Rules that don't have that stage panic.
+Use a Stage only with the Rules that returned it, or a later copy of them. Other Rules panic on it, unless their stage at that position differs only in kinds or filled-in arguments. Then it silently stands for their stage.
 
 ## Running a batch
 | Call | What it does |
@@ -123,7 +123,7 @@ Verdicts
 - The claims read the questions and answers through `Ledger.was_asked` and `Ledger.answer_to`, which are one line each and are shared with the code.
 
 ## What's checked as it runs
-That a Stage belongs to the Rules that it's passed to is checked on every call. It's proved that one which gets through stands for a stage of the field that it was declared for. The rest of the comparison, which NOTES.md describes, is only tested, and so is that a Stage is always accepted by its own Rules.
+A Stage is compared with the Rules that it's passed to on every call, apart from kinds and filled-in arguments. It's proved that one which gets through stands for a stage of the field that it was declared for. The rest of the comparison, which NOTES.md describes, is only tested, and so is that a Stage is always accepted by its own Rules.
 
 ## What's only tested
 - That a field keeps the very checks that it was given. The proofs about local checks start from those that it kept.

@@ -3,7 +3,8 @@
 import ./requests { Limits, MaxKeys }
 
 // Refers to a stage, so that later ones can follow it. Use it only with the Rules that it came
-// from, or a later copy of them. Rules that don't have the same stage at its position panic.
+// from, or a later copy of them. Other Rules panic on it, unless their stage at its position
+// differs only in kinds or filled-in arguments, which aren't compared.
 pub type Stage { index: Size, field: Text, outlines: List<Outline> }
 
 // Rules are plain values with no identity, so a Stage is recognized by how it and the stages that

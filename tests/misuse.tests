@@ -1,9 +1,9 @@
 // What a user is told when they get something wrong.
-import deferred { AnswerError, DuplicateField, Stage }
+import deferred { AnswerError, Batch, DuplicateField, Stage }
 import runtime
 import sim
 import tasks
-import ./bank { BankRules, Facts, Transfer, owners, payer_format, payer_id }
+import ./bank { BankRules, Facts, Transfer, owners, paid_by, payer_format, payer_id, request }
 
 test "each error says what was wrong, and with which field or key" {
   expect "{DuplicateField { name: "payer" }}" == "the field payer is already declared"
@@ -113,4 +113,17 @@ test "two copies share the stages from before they were copied, and not the late
   _ = right.check(payer, no_objection)
   expect refusal(right, payer, :before_lookup) is none
   expect refusal(right, account, :before_lookup) == is_foreign
+}
+
+fn starts_with(transfer: Transfer, prefix: Str) -> Text? {
+  if transfer.payer.starts_with(prefix) { none } else { "has to start with {prefix}" }
+}
+
+test "a Stage that differs only in a filled-in argument waits for the local checks that are here" {
+  var other = BankRules.new(100), rules = BankRules.new(100)
+  foreign = other.field("payer", [starts_with(_, "a")])
+  _ = rules.field("payer", [starts_with(_, "b")])
+  _ = rules.look_up(foreign, :account, payer_id, :either)
+  var batch = Batch.new(rules, paid_by(["ann", "bo"]))
+  expect batch.next_round() == [request(:account, ["bo"])]
 }
