@@ -87,7 +87,7 @@ Use a Stage only with the Rules that returned it, or a later copy of them. Other
 | `Batch.new(rules, records)` | Starts a batch, and runs the local checks. The rules can be used again for another. |
 | `next_round()` | Returns the requests that are needed next, or none if there's nothing new to ask. It visits every record, so call it once a round and not after each answer. |
 | `answer(kind, key, answer)` | Answers one key with `:found(fact)`, `:missing` or `:failed(reason)`. |
-| `answer_exhaustively(request, found)` | Answers a request with a Map of all that exists. **Keys that it leaves out are missing,** so never pass a reply that may have been cut short. |
+| `answer_exhaustively(request, found)` | Answers a request with a Map of all that exists. **Keys that it leaves out are missing,** so never pass a reply that may have been cut short, or one from a source that respells keys. |
 | `answer_failed(request, reason)` | Fails each of a request's keys that has no answer yet. |
 | `finish()` | Returns the verdicts, in the records' order. You may call it early, as at a deadline. |
 

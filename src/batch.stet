@@ -91,7 +91,7 @@ pub fn Batch.answer(edit self, kind: Kind, key: Str, take answer: Answer<Fact>) 
 
 // Answers a whole request from a source that lists only what it found, as a SQL query does. Each
 // key that isn't in found is recorded as missing, so never pass a reply that may have been cut
-// short. If it fails, nothing is recorded.
+// short, or one from a source that respells keys. If it fails, nothing is recorded.
 pub fn Batch.answer_exhaustively(edit self, request: Request<Kind>, take found: Map<Text, Fact>)
     fails AnswerError {
   // Nothing is recorded as missing unless it was in the request, and not in the reply.

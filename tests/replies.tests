@@ -25,6 +25,13 @@ test "a reply that respells a key is refused, and doesn't make it absent" {
   expect batch.finish()[0] == :unverifiable([unanswered("payer", :account, "ann")])
 }
 
+test "a reply is taken at its word if the request has both spellings" {
+  var batch = Batch.new(bank_rules(), paid_by(["Ann", "ann"]))
+  _ = batch.next_round()
+  batch.answer_exhaustively(request(:account, ["Ann", "ann"]), only_ann)
+  expect batch.finish()[0] == :invalid([no_account("payer", "Ann")], [])
+}
+
 test "a reply that's refused records nothing" {
   var batch = asked_about_ann_and_bo()
   made_up = request(:account, ["ann", "cy"])
