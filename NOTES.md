@@ -19,7 +19,7 @@
 ## Other rules
 - Two lookups are the same question if their kinds are equal and their keys match byte for byte. A rule that wants "Ann" and "ann" to be one has to normalize its keys.
 - A key that a stage returns twice is asked once, but its fact, problem or gap is listed twice.
-- All of a field's local checks run, even after one has failed.
+- All of the checks that were given to `field` run, even after one has failed.
 - A `check` that's held up by another field hasn't failed, so it doesn't stop the lookups that don't follow it.
 - A stage that's held up by another adds nothing to the verdict.
 - Problems, gaps and the facts that a stage is shown are in the order that the stages were declared, and then that of their keys.

@@ -71,7 +71,7 @@ demo/main.stet goes further, with a check across fields, a reference that mustn'
 |-|-|
 | `Rules.new(max_keys)` | Starts the rules, with the most keys that a request may have. |
 | `set_max_keys(kind, max_keys)` | Gives one kind its own limit. |
-| `field(name, checks)` | Declares a field and its local checks, as its first stage. Each check returns a message, or none. |
+| `field(name, checks)` | Declares a field, with some local checks as its first stage. Each check returns a message, or none. |
 | `look_up(previous, kind, keys, need)` | Adds a stage that asks about the keys which `keys` returns: none for an optional field that's empty, or many for a list. The need is `:present(message)`, `:absent(message)` or `:either`. |
 | `check(previous, check)` | Adds a stage that checks the record against the facts found so far. |
 
@@ -102,8 +102,8 @@ Stages
 
 Questions
 - No question is returned twice in one batch.
-- Every question that's returned is needed by a stage of some record, and no local check objects to that record's field, or to the field of any stage that it follows.
-- `next_round` runs every other stage that the answers allow, and returns each of their lookups that hasn't been asked. If it returns none when every question has its answer, no verdict has an unanswered gap.
+- Every question that's returned is needed by a stage of some record, and that record failed no local check of the stage's field, or of the field of any stage that it follows.
+- `next_round` runs every stage that the answers and the local checks allow, and returns each of their lookups that hasn't been asked. If it returns none when every question has its answer, no verdict has an unanswered gap.
 - A batch ends: each round that asks anything runs a stage for some record, and none runs twice.
 - A request has at least one key, and no more than its kind's limit. Setting one kind's limit leaves the others alone.
 

@@ -116,7 +116,7 @@ internal fn Progress.advance(
       @outcomes[index] = outcome
       proof runs_soundly(before, self, index, rules, ledger)
 
-      // A lookup only runs after its field's local checks have passed.
+      // A lookup that reads a field which failed a local check was withheld, so it isn't this one.
       prove if @outcomes[index] is :needs(_) { may_look_up(@record, rule, rules) }
 
       // No stage runs twice, so the earlier lookups keep their reasons.
@@ -234,6 +234,7 @@ internal fn Progress.verdict(
 
   var problems = List<Problem>(), gaps = List<Gap<Kind>>()
   for index, rule in rules.stages {
+    // A withheld lookup doesn't pass, and the problem that explains it may come later.
     invariant @outcomes.has(:withheld)
       or (problems.is_empty() and gaps.is_empty())
         == every done in 0..index { @passed(done, rules, ledger) }

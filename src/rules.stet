@@ -61,7 +61,7 @@ pub type Rules<Record: Owned, Kind: Key + Copy + Owned, Fact: Owned> {
     if rule.work is :local(_) { rule.after.is_empty() }
   }
 
-  // Every other stage of a field follows that field's local checks.
+  // Every other stage of a field follows them.
   claim every index, rule in @stages {
     every first, other in @stages {
       if other.work is :local(_) and other.field == rule.field and first != index {
