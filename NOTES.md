@@ -1,22 +1,25 @@
 # Notes
 
 ## Open questions about the spec
-- **What is a "local check"?** Any check that follows no lookup, whether it was given to `field` or to `check`. So a failed `check` on the record stops its field's lookups even if they weren't declared to follow it. The alternative is to count only those given to `field`, which asks about fields that are already known to be wrong.
-- **Does a record that's already invalid still get lookups?** The spec only rules them out for the field that failed. So its other fields go on, and one batch finds all of a record's problems.
-- **What is a record that has both a problem and a lookup that couldn't be completed?** It's invalid, since no answer could save it. The verdict lists that lookup too.
-- **Is a failed lookup retried?** No, since that would ask the same question twice. A caller retries before it answers, or puts the unverifiable records in a new batch.
-- **Should a Stage from other Rules always be refused?** Today it gets through if those differ only in kinds or filled-in arguments, and what follows it may then be shown another kind's facts. Comparing them would take a `Stage<Record, Kind, Fact>`, which breaks callers that name the type.
-- **What is "limited in size"?** Each request, by its number of keys. A round has as many requests as it needs.
+None.
 
 ## Rules that must always hold
 1. I'm never asked the same question twice in one batch.
 2. I'm never asked about a field that failed its local checks.
 3. A lookup that I couldn't complete never counts as a pass, or as proof that something is absent.
 4. Each request is of one kind, and is no larger than the limit that I set.
-5. Every batch comes to an end, and I'm asked all that's needed to decide each record.
+5. Every batch comes to an end, and I'm asked all that's needed to decide each record, apart from what has a usable known answer.
 6. A record's verdict depends only on that record and the answers about it, and not on the rest of the batch or the order of my answers.
+7. No verdict rests on an answer that's older than I allowed, however many batches it has passed through.
+8. I'm never asked a question that has a usable known answer, and the verdict is the same as if I'd just given that answer.
+9. A lookup that I couldn't complete never becomes a known answer.
 
 ## Other rules
+- A local check is any check that follows no lookup, whether it was given to `field` or to `check`. So a failed `check` on the record stops its field's lookups even if they weren't declared to follow it.
+- A record that's already invalid still gets lookups for its other fields, so one batch finds all of its problems.
+- A record that has both a problem and a lookup that couldn't be completed is invalid, and its verdict lists that lookup too.
+- A failed lookup isn't retried within its batch. A caller retries before it answers, or puts the unverifiable records in a new batch.
+- The limit on size is for each request, by its number of keys. A round has as many requests as it needs.
 - Two lookups are the same question if their kinds are equal and their keys match byte for byte. A rule that wants "Ann" and "ann" to be one has to normalize its keys.
 - A key that a stage returns twice is asked once, but its fact, problem or gap is listed twice.
 - All of the checks that were given to `field` run, even after one has failed.
@@ -25,5 +28,16 @@
 - Problems, gaps and the facts that a stage is shown are in the order that the stages were declared, and then that of their keys.
 - Within a round, a kind's requests are next to each other. Kinds and keys are in the order that they were first needed.
 - Declaring two fields with one name fails.
-- A Stage is only for the Rules that returned it, or a later copy of them. Other Rules panic on it, unless they have the same stage: it and each stage that it follows are at the same position, with the same field, function names and need. Kinds, and the arguments that are filled in for a function, aren't compared.
+- A Stage is only for the Rules that returned it, or a later copy of them. Other Rules panic on it, unless they have the same stage: it and each stage that it follows are at the same position, with the same field, function names and need. Kinds, and the arguments that are filled in for a function, aren't compared, so what follows such a Stage may be shown another kind's facts.
 - An exhaustive reply is refused if it has a key that isn't in its request, since a source that respells keys would make the real ones look absent. That can't catch a respelling which is in the request too: if "Ann" and "ann" are both asked and the reply has only "ann", then "Ann" is missing.
+
+### Known answers
+- A known answer is usable if the batch's time less its own is from zero to its greatest age, inclusive. That's worked out exactly, however far apart the times are.
+- Each kind has one greatest age for found answers and another for missing ones. Where none is set, such answers are never reused.
+- A question with a usable known answer is in no request, and answering it is refused as not asked. The stages after it don't wait for a round. Local checks hold it back like any other lookup.
+- A known answer that isn't usable never stands in for a lookup that failed or got no answer.
+- A batch hands back every known answer that came in, with its own time, unless it was given a found or a missing for that question. That's kept with the batch's time, even if its kind has no age or the old answer was dated later.
+- A batch that's started without known answers has the time 0.
+- Adding a known answer replaces the one that was held for that question, whatever their times.
+- Known answers are listed in no particular order.
+- What a batch costs doesn't grow with the number of known answers that it doesn't need. So the collection is moved into a batch and back out, and is never copied.
