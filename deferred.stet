@@ -8,6 +8,7 @@
 pub module
 
 import ./src/batch
+import ./src/known
 import ./src/ledger
 import ./src/requests
 import ./src/rules
@@ -29,6 +30,10 @@ pub type Request<Kind: Key + Copy + Owned> = requests.Request<Kind>
 pub type Lookup<Kind: Key + Copy + Owned> = ledger.Lookup<Kind>
 pub type Answer<Fact: Owned> = ledger.Answer<Fact>
 pub type AnswerError = ledger.AnswerError
+
+pub type Known<Kind: Key + Copy + Owned, Fact: Owned> = known.Known<Kind, Fact>
+pub type KnownAnswer<Fact: Owned> = known.KnownAnswer<Fact>
+pub type Finding<Fact: Owned> = known.Finding<Fact>
 
 pub type Verdict<Kind: Key + Copy + Owned> = verdict.Verdict<Kind>
 pub type Problem = verdict.Problem
