@@ -10,6 +10,7 @@ pub module
 import ./src/batch
 import ./src/known
 import ./src/ledger
+import ./src/memory
 import ./src/requests
 import ./src/rules
 import ./src/verdict
@@ -21,6 +22,7 @@ pub type Stage = rules.Stage
 pub type Need = rules.Need
 pub type Found<Kind: Key + Copy + Owned, Fact: Owned> = rules.Found<Kind, Fact>
 pub type MaxKeys = requests.MaxKeys
+pub type MaxAge = memory.MaxAge
 pub type DuplicateField = rules.DuplicateField
 
 pub type Batch<Record: Owned, Kind: Key + Copy + Owned, Fact: Owned> =

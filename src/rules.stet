@@ -1,5 +1,6 @@
 // The rules that a user declares. They're a list of stages, each of which runs for a record only
 // once the earlier stages that it follows have passed.
+import ./memory { Ages, MaxAge }
 import ./requests { Limits, MaxKeys }
 
 // Refers to a stage, so that later ones can follow it. Use it only with the Rules that it came
@@ -49,6 +50,7 @@ internal data Rule<Record: Owned, Kind: Key + Copy + Owned, Fact: Owned> {
 pub type Rules<Record: Owned, Kind: Key + Copy + Owned, Fact: Owned> {
   internal readonly stages: List<Rule<Record, Kind, Fact>>,
   internal readonly limits: Limits<Kind>,
+  internal readonly ages: Ages<Kind>,
 }
   claim every index, rule in @stages {
     every earlier in rule.after { earlier < index }
@@ -76,7 +78,9 @@ pub fn Rules.new(max_keys: MaxKeys) -> Rules<Record, Kind, Fact> {
     and result.limits.usual == max_keys
     and result.limits.by_kind.is_empty()
 
-  Rules { stages: [], limits: Limits { usual: max_keys, by_kind: Map() } }
+  claim result.ages.found.is_empty() and result.ages.missing.is_empty()
+
+  Rules { stages: [], limits: Limits { usual: max_keys, by_kind: Map() }, ages: Ages {} }
 }
 
 pub fn Rules.set_max_keys(edit self, kind: Kind, max_keys: MaxKeys) {
@@ -86,8 +90,29 @@ pub fn Rules.set_max_keys(edit self, kind: Kind, max_keys: MaxKeys) {
   }
 
   claim @limits.usual == old @limits.usual and identical(@stages, old @stages)
+  claim identical(@ages, old @ages)
 
   @limits.by_kind[kind] = max_keys
+}
+
+// Lets a batch use a kind's known answers that were found, if they're no older than max_age.
+// Without this, they're never reused.
+pub fn Rules.set_max_found_age(edit self, kind: Kind, max_age: MaxAge) {
+  claim sets_only(@ages.found, old @ages.found, kind, max_age)
+  claim identical(@ages.missing, old @ages.missing)
+  claim identical(@stages, old @stages) and identical(@limits, old @limits)
+
+  @ages.found[kind] = max_age
+}
+
+// Lets a batch use a kind's known answers that were missing, if they're no older than max_age.
+// Without this, they're never reused, since what was absent a minute ago may exist now.
+pub fn Rules.set_max_missing_age(edit self, kind: Kind, max_age: MaxAge) {
+  claim sets_only(@ages.missing, old @ages.missing, kind, max_age)
+  claim identical(@ages.found, old @ages.found)
+  claim identical(@stages, old @stages) and identical(@limits, old @limits)
+
+  @ages.missing[kind] = max_age
 }
 
 // Declares a field with its local checks, which are its first stage. Each check returns what's
@@ -228,6 +253,17 @@ spec fn Rules.has_added(self, stage: Stage, before: Rules<Record, Kind, Fact>) -
     and @stages[stage.index].field == stage.field
     and identical(@stages[..stage.index], before.stages[..])
     and identical(@limits, before.limits)
+    and identical(@ages, before.ages)
+}
+
+spec fn sets_only<Kind: Key + Copy + Owned>(
+  after: Map<Kind, MaxAge>,
+  before: Map<Kind, MaxAge>,
+  kind: Kind,
+  max_age: MaxAge,
+) -> Bool {
+  after.get(kind) == max_age
+    and every other: Kind { other == kind or after.get(other) == before.get(other) }
 }
 
 // The stage follows those that were given and all that they follow, and no others.
