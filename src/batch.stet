@@ -1,5 +1,7 @@
 // Takes a list of records through the rules, a round of lookups at a time.
+import ./known { Known }
 import ./ledger { Answer, AnswerError, Ledger, Lookup }
+import ./memory { Memory }
 import ./progress { Progress, awaits_nothing, is_verdict_for, stays_sound }
 import ./requests { Request, pack, times_requested }
 import ./rules { Rules }
@@ -23,16 +25,55 @@ pub unique type Batch<Record: Owned, Kind: Key + Copy + Owned, Fact: Owned> {
     identical(@rules, old @rules) and has_same_records(@records, old @records)
   }
 
-// Starts a batch, and runs each record's local checks.
+  // The known answers, the time and the ages stay as they were at the start.
+  claim identical(@ledger.memory.ages, @rules.ages)
+  claim every method { identical(@ledger.memory, old @ledger.memory) }
+
+  // A question with a usable known answer is never asked, and has that answer.
+  claim every lookup: Lookup<Kind> {
+    if @ledger.memory.has_usable(lookup) {
+      not @ledger.was_asked(lookup)
+        and @ledger.answer_is(lookup, @ledger.memory.known.answers[lookup].finding)
+    }
+  }
+
+  // The only answers that weren't given to this batch are the known ones that are within their age.
+  claim every lookup: Lookup<Kind> {
+    if @ledger.answer_to(lookup) is not none {
+      @ledger.was_asked(lookup) or @ledger.memory.has_usable(lookup)
+    }
+  }
+
+// Starts a batch with no known answers and the time 0, and runs each record's local checks.
 pub fn Batch.new(
   take rules: Rules<Record, Kind, Fact>,
   take records: List<Record>,
 ) -> Batch<Record, Kind, Fact> {
   claim identical(result.rules, old rules) and result.records.size == old records.size
   claim every at, progress in result.records { identical(progress.record, (old records)[at]) }
-  claim every lookup: Lookup<Kind> { not result.ledger.was_asked(lookup) }
+  claim every lookup: Lookup<Kind> {
+    not result.ledger.was_asked(lookup) and result.ledger.answer_to(lookup) is none
+  }
 
-  ledger = Ledger<Kind, Fact>.new()
+  claim result.ledger.memory.known.answers.is_empty() and result.ledger.memory.now == 0
+
+  Batch.with_known(rules, records, Known.new(), 0)
+}
+
+// Starts a batch whose time is now throughout, and runs each record's local checks. A known answer
+// that's within its age in the rules counts as if the source had just given it.
+pub fn Batch.with_known(
+  take rules: Rules<Record, Kind, Fact>,
+  take records: List<Record>,
+  take known: Known<Kind, Fact>,
+  now: Int,
+) -> Batch<Record, Kind, Fact> {
+  claim identical(result.rules, old rules) and result.records.size == old records.size
+  claim every at, progress in result.records { identical(progress.record, (old records)[at]) }
+  claim every lookup: Lookup<Kind> { not result.ledger.was_asked(lookup) }
+  claim identical(result.ledger.memory.known, old known) and result.ledger.memory.now == now
+
+  ledger = Ledger.new(Memory { known, ages: rules.ages, now })
   var started = List<Progress<Record, Kind, Fact>>()
   for record in take records {
     invariant every progress in started { progress.is_sound(rules, ledger) }
@@ -59,6 +100,11 @@ pub fn Batch.next_round(edit self) -> List<Request<Kind>>? {
     if times_requested(result else [], lookup) > 0 { has_reason_to_ask(@records, lookup, @rules) }
   }
 
+  // Nor is anything that has a usable known answer.
+  claim every lookup: Lookup<Kind> {
+    if @ledger.memory.has_usable(lookup) { times_requested(result else [], lookup) == 0 }
+  }
+
   // Every stage that can run has run, and so all that it needs has been asked.
   claim every progress in @records { progress.is_advanced(@rules.stages.size, @rules, @ledger) }
   claim every lookup: Lookup<Kind> {
@@ -79,7 +125,7 @@ pub fn Batch.answer(edit self, kind: Kind, key: Str, take answer: Answer<Fact>) 
   claim succeeds == (old @ledger).is_open(Lookup { kind, key })
   claim every lookup: Lookup<Kind> {
     if succeeds and lookup.kind == kind and lookup.key == key {
-      identical(@ledger.answer_to(lookup), some(old answer))
+      identical(@ledger.answer_to(lookup), some((old answer).view()))
     } else {
       identical(@ledger.answer_to(lookup), (old @ledger).answer_to(lookup))
     }

@@ -1,4 +1,6 @@
-// The questions that a batch has asked, and the answers that have come back.
+// The questions that a batch has asked, and the answers that have come back or were known already.
+import ./known { Finding }
+import ./memory { Memory }
 
 // A question about outside data. Keys are compared byte for byte.
 pub data Lookup<Kind: Key + Copy + Owned> { kind: Kind, key: Text }
@@ -6,6 +8,17 @@ pub data Lookup<Kind: Key + Copy + Owned> { kind: Kind, key: Text }
 // Answer `missing` only if the source said that there's no such thing. A timeout, an error or a
 // refusal is `failed`, with the reason.
 pub type Answer<Fact: Owned> = found(Fact) | missing | failed(Text)
+
+// An answer as the stages see it, which is the same whether it was just given or was known.
+internal type AnswerView<Fact: Owned> = found(read Fact) | missing | failed(Str)
+
+internal fn Answer.view(self) -> AnswerView<Fact> {
+  match self {
+    :found(fact) => :found(fact)
+    :missing => :missing
+    :failed(reason) => :failed(reason)
+  }
+}
 
 // An answer can't be replaced, since later stages may already have relied on it.
 pub type AnswerError = not_asked(Text) | already_answered(Text)
@@ -19,23 +32,35 @@ AnswerError is Shown {
   }
 }
 
-// A lookup is added when it's asked, and holds none until it's answered.
 internal type Ledger<Kind: Key + Copy + Owned, Fact: Owned> {
+  // A lookup is added when it's asked, and holds none until it's answered.
   entries: Map<Lookup<Kind>, Answer<Fact>?>,
+  // Known answers are read where they are, so those that aren't needed cost nothing.
+  internal readonly memory: Memory<Kind, Fact>,
 }
 
-internal fn Ledger.new() -> Ledger<Kind, Fact> { Ledger { entries: Map() } }
+internal fn Ledger.new(take memory: Memory<Kind, Fact>) -> Ledger<Kind, Fact> {
+  Ledger { entries: Map(), memory }
+}
 
 internal fn Ledger.was_asked(self, lookup: Lookup<Kind>) -> Bool { @entries.has(lookup) }
 
-internal fn Ledger.answer_to(self, lookup: Lookup<Kind>) -> read Answer<Fact>? {
-  try try @entries.get(lookup)
+internal fn Ledger.answer_to(self, lookup: Lookup<Kind>) -> AnswerView<Fact>? {
+  from self
+
+  if @entries.get(lookup) is some(given) { return (try given).view() }
+  match try @memory.recall(lookup) {
+    :found(fact) => :found(fact)
+    :missing => :missing
+  }
 }
 
-// Returns those of the lookups that haven't been asked, once each, and records that they now have.
+// Returns those of the lookups that haven't been asked and have no usable known answer, once each,
+// and records that they've now been asked.
 internal fn Ledger.ask(edit self, needed: [Lookup<Kind>]) -> List<Lookup<Kind>> {
   claim every lookup: Lookup<Kind> {
-    @was_asked(lookup) == ((old self).was_asked(lookup) or needed.has(lookup))
+    @was_asked(lookup)
+      == ((old self).was_asked(lookup) or (needed.has(lookup) and not @memory.has_usable(lookup)))
   }
 
   claim every lookup: Lookup<Kind> {
@@ -46,7 +71,7 @@ internal fn Ledger.ask(edit self, needed: [Lookup<Kind>]) -> List<Lookup<Kind>> 
 
   var fresh = List<Lookup<Kind>>()
   for lookup in needed {
-    if not @was_asked(lookup) {
+    if not @was_asked(lookup) and @memory.recall(lookup) is none {
       @entries[lookup] = none
       fresh.push(lookup)
     }
@@ -63,7 +88,7 @@ internal fn Ledger.expect_open(self, lookup: Lookup<Kind>) {
 internal fn Ledger.record(edit self, lookup: Lookup<Kind>, take answer: Answer<Fact>) {
   claim succeeds == ((old self).was_asked(lookup) and (old self).answer_to(lookup) is none)
   claim if succeeds {
-    identical(@answer_to(lookup), some(old answer))
+    identical(@answer_to(lookup), some((old answer).view()))
   } else {
     identical(self, old self)
   }
@@ -79,6 +104,13 @@ internal fn Ledger.record(edit self, lookup: Lookup<Kind>, take answer: Answer<F
 
 internal spec fn Ledger.is_open(self, lookup: Lookup<Kind>) -> Bool {
   @was_asked(lookup) and @answer_to(lookup) is none
+}
+
+internal spec fn Ledger.answer_is(self, lookup: Lookup<Kind>, finding: Finding<Fact>) -> Bool {
+  match finding {
+    :found(fact) => @answer_to(lookup) is some(:found(seen)) and identical(seen, fact)
+    :missing => @answer_to(lookup) is some(:missing)
+  }
 }
 
 internal spec fn Ledger.times_asked_since(

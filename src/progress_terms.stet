@@ -229,7 +229,7 @@ internal spec fn Progress.is_advanced(
   }
 }
 
-// Each lookup of a stage that has run was asked, or else is in pending.
+// Each lookup of a stage that has run was asked, has a usable known answer, or is in pending.
 internal spec fn Progress.has_asked_all(
   self,
   ledger: Ledger<Kind, Fact>,
@@ -237,7 +237,9 @@ internal spec fn Progress.has_asked_all(
 ) -> Bool {
   every outcome in @outcomes {
     if outcome is :needs(lookups) {
-      every lookup in lookups { ledger.was_asked(lookup) or pending.has(lookup) }
+      every lookup in lookups {
+        ledger.was_asked(lookup) or ledger.memory.has_usable(lookup) or pending.has(lookup)
+      }
     }
   }
 }

@@ -1,5 +1,5 @@
 // What a batch concludes about an answer, and about a record.
-import ./ledger { Answer, Lookup }
+import ./ledger { AnswerView, Lookup }
 import ./rules { Need }
 
 // A record with a problem is invalid whatever its gaps would have shown. They're listed because
@@ -34,7 +34,7 @@ internal spec fn Verdict.awaits_answer(self) -> Bool {
 
 internal type Judgment = met | unmet(Text) | unknown(Cause)
 
-internal fn judge<Fact: Owned>(need: Need, answer: read Answer<Fact>?) -> Judgment {
+internal fn judge<Fact: Owned>(need: Need, answer: AnswerView<Fact>?) -> Judgment {
   match answer {
     none => :unknown(:unanswered)
     some(:failed(reason)) => :unknown(:failed(reason))
