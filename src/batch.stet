@@ -240,6 +240,37 @@ pub fn Batch.finish(take self) -> List<Verdict<Kind>> {
   verdicts
 }
 
+// Does what `finish` does, but returns each record with its verdict, and also the known answers for
+// the next batch. Those are all that came in, with their own times, and each found or missing that
+// this batch was given, with the batch's time.
+pub fn Batch.finish_with_known(take self) -> (List<(Record, Verdict<Kind>)>, Known<Kind, Fact>) {
+  claim result.0.size == old @records.size
+  claim every at, progress in old @records {
+    identical(result.0[at].0, progress.record)
+      and is_verdict_for(progress.record, result.0[at].1, old @rules, old @ledger)
+  }
+
+  claim if (old self).is_settled() {
+    every pair in result.0 { not pair.1.awaits_answer() }
+  }
+
+  claim every lookup: Lookup<Kind> { (old @ledger).hands_on(lookup, result.1) }
+
+  // Whatever is new among the known answers was asked and completed in this batch.
+  claim every lookup, held in result.1.answers {
+    identical((old @ledger).memory.known.answers.get(lookup), some(held))
+      or ((old @ledger).was_asked(lookup)
+        and (old @ledger).answer_to(lookup) is some(:found(_) | :missing))
+  }
+
+  Batch { rules, records, ledger } = take self
+  var concluded = take records
+  verdicts = conclude(edit concluded, rules, ledger)
+  var judged = List<(Record, Verdict<Kind>)>()
+  for at, progress in take concluded { judged.push((progress.into_record(), verdicts[at])) }
+  (judged, ledger.into_known())
+}
+
 // This is apart from `finish` so that its claims can name the records' final state.
 fn conclude<Record: Owned, Kind: Key + Copy + Owned, Fact: Owned>(
   edit records: List<Progress<Record, Kind, Fact>>,

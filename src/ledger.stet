@@ -1,5 +1,5 @@
 // The questions that a batch has asked, and the answers that have come back or were known already.
-import ./known { Finding }
+import ./known { Finding, Known }
 import ./memory { Memory }
 
 // A question about outside data. Keys are compared byte for byte.
@@ -100,6 +100,36 @@ internal fn Ledger.record(edit self, lookup: Lookup<Kind>, take answer: Answer<F
 
   @expect_open(lookup)
   @entries[lookup] = some(answer)
+}
+
+// Returns the known answers that came in, with each found or missing that was given since.
+internal fn Ledger.into_known(take self) -> Known<Kind, Fact> {
+  claim every lookup: Lookup<Kind> { (old self).hands_on(lookup, result) }
+
+  Ledger { entries, memory } = take self
+  Memory { known: came_in, now, .. } = take memory
+  var known = take came_in
+  for lookup, given in take entries {
+    match take given {
+      some(:found(fact)) => known.add(lookup.kind, lookup.key, :found(fact), now)
+      some(:missing) => known.add(lookup.kind, lookup.key, :missing, now)
+      some(:failed(_)) | none => {}
+    }
+  }
+
+  known
+}
+
+// If this batch asked the question and the lookup was completed, known has that answer with the
+// batch's time. Otherwise it has just what came in, so reusing an answer never makes it younger.
+internal spec fn Ledger.hands_on(self, lookup: Lookup<Kind>, known: Known<Kind, Fact>) -> Bool {
+  if @was_asked(lookup) and @answer_to(lookup) is some(:found(_) | :missing) {
+    known.answers.get(lookup) is some(held)
+      and @answer_is(lookup, held.finding)
+      and held.time == @memory.now
+  } else {
+    identical(known.answers.get(lookup), @memory.known.answers.get(lookup))
+  }
 }
 
 internal spec fn Ledger.is_open(self, lookup: Lookup<Kind>) -> Bool {

@@ -40,6 +40,8 @@ internal fn Progress.new(
   progress
 }
 
+internal fn Progress.into_record(take self) -> Record { take @record }
+
 // Runs the checks that follow no lookup, and returns the fields that they object to.
 fn Progress.run_local_checks(
   edit self,

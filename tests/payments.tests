@@ -59,6 +59,11 @@ pub fn account_gap(kind: Source, key: Str, take cause: Cause) -> Verdict<Source>
 // A known answer's kind, key, finding and time.
 pub type Row = (Source, Text, Finding<Text>, Int)
 
+pub const ac1_in_eu: List<Row> = [
+  (:accounts, "AC-1", :found("eu"), 1000),
+  (:regions, "eu", :found("Europe"), 1050),
+]
+
 pub fn known_of(rows: [Row]) -> Known<Source, Text> {
   var known = Known<Source, Text>.new()
   for (kind, key, finding, time) in rows { known.add(kind, key, finding, time) }

@@ -1,13 +1,9 @@
 // Which known answers a batch uses.
 import deferred { Batch, Problem }
 import ./payments {
-  Payment, Row, account_gap, batch_at, from_accounts, known_of, no_account, payment_rules, request,
+  Payment, Row, ac1_in_eu, account_gap, batch_at, from_accounts, known_of, listed, no_account,
+  payment_rules, request,
 }
-
-const ac1_in_eu: List<Row> = [
-  (:accounts, "AC-1", :found("eu"), 1000),
-  (:regions, "eu", :found("Europe"), 1050),
-]
 
 test "a batch asks nothing while its answers are within their age" {
   var batch = batch_at(each(1050, 1100), from_accounts(["AC-1"]), known_of(ac1_in_eu))
@@ -65,16 +61,22 @@ test "requests are filled without the known questions, which can't be answered" 
 }
 
 test "known answers count without a round, but don't get past a local check" {
-  known = known_of([
+  rows: List<Row> = [
     (:accounts, "AC-1", :found("eu"), 1000),
     (:accounts, "AC-2", :found("asia"), 1000),
     (:accounts, "oops", :missing, 1000),
     (:regions, "eu", :found("Europe"), 1000),
-  ])
+  ]
 
-  expect batch_at(1000, from_accounts(["oops", "AC-1", "AC-2"]), known).finish() == [
+  payments = from_accounts(["oops", "AC-1", "AC-2"])
+  verdicts = batch_at(1000, payments, known_of(rows)).finish()
+  expect verdicts == [
     :invalid([Problem { field: "account", message: "has to start with AC-" }], []),
     :valid,
     account_gap(:regions, "asia", :unanswered),
   ]
+
+  (judged, known) = batch_at(1000, payments, known_of(rows)).finish_with_known()
+  expect judged.map(pair => pair.0) == payments and judged.map(pair => pair.1) == verdicts
+  expect listed(known) == rows
 }
