@@ -1,6 +1,8 @@
 // Compares the package with a plain model, on generated rules, records and answers. The model takes
 // one record at a time, keeps no state, and calls nothing of the package's.
-import deferred { Answer, Batch, Found, Gap, Lookup, Need, Problem, Rules, Stage, Verdict }
+import deferred {
+  Answer, Batch, Finding, Found, Gap, Known, Lookup, Need, Problem, Rules, Stage, Verdict,
+}
 import sim
 
 // There are few kinds and keys, so that records and stages often share a question.
@@ -169,10 +171,14 @@ fn model(
   if gaps.size > 0 { :unverifiable(gaps) } else { :valid }
 }
 
-// Runs a batch to its end. If is_slow, only one question is answered between rounds, in any order.
-fn compare(steps: [Step], rows: [List<Word>], world: World, limit: SmallLimit, is_slow: Bool) {
-  stages = plan(steps)
-  var batch = Batch.new(declare(stages, limit), copy rows)
+// Runs a batch to its end, and returns its questions and the number of rounds. If is_slow, only one
+// question is answered between rounds, in any order.
+fn run_rounds(
+  edit batch: Batch<List<Word>, Source, Word>,
+  world: World,
+  limit: SmallLimit,
+  is_slow: Bool,
+) -> (Set<Lookup<Source>>, Int) {
   var asked = Set<Lookup<Source>>(), open = List<Lookup<Source>>(), rounds = 0
   loop {
     if batch.next_round() is some(requests) {
@@ -196,6 +202,13 @@ fn compare(steps: [Step], rows: [List<Word>], world: World, limit: SmallLimit, i
     }
   }
 
+  (asked, rounds)
+}
+
+fn compare(steps: [Step], rows: [List<Word>], world: World, limit: SmallLimit, is_slow: Bool) {
+  stages = plan(steps)
+  var batch = Batch.new(declare(stages, limit), copy rows)
+  (asked, rounds) = run_rounds(edit batch, world, limit, is_slow)
   var needed = Set<Lookup<Source>>()
   expect batch.finish() == rows.map(row => model(stages, row, world, edit needed))
   expect asked == needed
@@ -266,4 +279,109 @@ test "a batch that's finished early has the model's verdicts for the answers so 
     world,
     answer_count,
   )
+}
+
+// Times and ages are close together, so that answers are often at the edge of their age.
+type Time = Int where -2 <= it <= 2
+type Age = Int where 0 <= it <= 3
+data KindAges { found: Age?, missing: Age? }
+
+// The model's known answers, by kind and key. One with no fact is missing.
+data Note { fact: Word?, time: Time }
+type Notes = [[Note?; 3]; 2]
+
+// One batch of a series. The sources may have changed since the last, and time may go back.
+data Turn { now: Time, rows: Rows, world: World, finishes_at_once: Bool }
+type Turns = List<Turn> where 1 <= it.size <= 4
+
+table reply_of(fact: Word?) -> Reply {
+  some(:a) => :found_a
+  some(:b) => :found_b
+  some(:c) => :found_c
+  none     => :missing
+}
+
+fn usable_reply(note: Note?, ages: KindAges, now: Time) -> Reply? {
+  Note { fact, time } = try note
+  age = try (if fact is none { ages.missing } else { ages.found })
+  if time <= now and now <= time + age { reply_of(fact) } else { none }
+}
+
+// Returns a batch's verdicts and its questions, and notes what it was told.
+fn model_turn(
+  stages: [(Job, List<Int>)],
+  ages: [KindAges; 2],
+  turn: Turn,
+  edit notes: Notes,
+) -> (List<Verdict<Source>>, Set<Lookup<Source>>) {
+  var world: World = if turn.finishes_at_once { [[:silent; 3]; 2] } else { turn.world }
+  var recalled = Set<Lookup<Source>>()
+  for kind in Source.all {
+    for word in Word.all {
+      if usable_reply(notes[Int(kind)][Int(word)], ages[Int(kind)], turn.now) is some(reply) {
+        world[Int(kind)][Int(word)] = reply
+        recalled.add(Lookup { kind, key: "{word}" })
+      }
+    }
+  }
+
+  var needed = Set<Lookup<Source>>()
+  verdicts = turn.rows.map(row => model(stages, row, world, edit needed))
+  asked = needed.difference(recalled)
+  for lookup in asked {
+    word = Word.from_name(lookup.key) else panic("every key is a Word")
+    edit note = notes[Int(lookup.kind)][Int(word)]
+    match answer_for(world[Int(lookup.kind)][Int(word)]) {
+      some(:found(fact)) => note = Note { fact, time: turn.now }
+      some(:missing) => note = Note { fact: none, time: turn.now }
+      else => {}
+    }
+  }
+
+  (verdicts, asked)
+}
+
+fn known_from(notes: Notes) -> Known<Source, Word> {
+  var known = Known<Source, Word>.new()
+  for kind in Source.all {
+    for word in Word.all {
+      note = notes[Int(kind)][Int(word)] else continue
+      finding: Finding<Word> = if note.fact is some(fact) { :found(fact) } else { :missing }
+      known.add(kind, "{word}", finding, note.time)
+    }
+  }
+
+  known
+}
+
+test "a series of batches asks, concludes and hands on just what the model does" (
+  steps: Steps,
+  ages: [KindAges; 2],
+  first_notes: Notes,
+  turns: Turns,
+  limit: SmallLimit,
+  is_slow: Bool,
+) {
+  stages = plan(if each(true, false) { steps[..] } else { long_chain[..] })
+  var rules = declare(stages, limit)
+  for kind in Source.all {
+    if ages[Int(kind)].found is some(age) { rules.set_max_found_age(kind, age) }
+    if ages[Int(kind)].missing is some(age) { rules.set_max_missing_age(kind, age) }
+  }
+
+  var notes = first_notes, known = known_from(first_notes)
+  for turn in turns {
+    (verdicts, questions) = model_turn(stages, ages, turn, edit notes)
+    rows: List<List<Word>> = turn.rows.map(row => row)
+    var batch = Batch.with_known(rules, rows, known, turn.now)
+    if not turn.finishes_at_once {
+      expect run_rounds(edit batch, turn.world, limit, is_slow).0 == questions
+    }
+
+    (judged, handed_on) = batch.finish_with_known()
+    expect judged.map(pair => pair.0) == rows
+    expect judged.map(pair => pair.1) == verdicts
+    expect handed_on.answers == known_from(notes).answers
+    known = handed_on
+  }
 }
