@@ -1,5 +1,6 @@
-// Validates a few payments against an imaginary account service and a list of regions.
-import deferred { Batch, Found, Request, Rules, Verdict }
+// Validates a few payments against an imaginary account service and a list of regions, and then
+// retries those that couldn't be verified.
+import deferred { Batch, Found, Known, Request, Rules, Verdict }
 
 data Payment { account: Text, cents: Int, currency: Text, reference: Text }
 
@@ -34,6 +35,10 @@ fn payment_rules() -> Rules<Payment, Source, Fact> {
   var rules = Rules<Payment, Source, Fact>.new(max_keys: 3)
   rules.set_max_keys(:regions, 1)
 
+  // Times are in seconds. References have no age, since one that was unused may be taken by now.
+  rules.set_max_found_age(:accounts, 600)
+  rules.set_max_found_age(:regions, 3600)
+
   _ = rules.field("cents", [is_positive])
 
   account = rules.field("account", [account_format])
@@ -52,12 +57,16 @@ const outside_data: Map<(Source, Text), Fact> = Map.of_pairs([
   ((:accounts, "AC-2"), :owned_by("eu")),
   ((:accounts, "AC-3"), :owned_by("asia")),
   ((:regions, "eu"), :pays_in("EUR")),
+  ((:regions, "asia"), :pays_in("JPY")),
   ((:references, "r5"), :used),
 ])
 
-// Stands in for a query that returns the rows that it finds. Each region has its own server.
-fn fetch(request: Request<Source>) -> Map<Text, Fact> {
-  if request.kind == :regions and request.keys.has("asia") { fail Outage { reason: "timed out" } }
+// Stands in for a query that returns the rows that it finds. Each region has its own server, and
+// Asia's is down until the time 1005.
+fn fetch(request: Request<Source>, now: Int) -> Map<Text, Fact> {
+  if request.kind == :regions and request.keys.has("asia") and now < 1005 {
+    fail Outage { reason: "timed out" }
+  }
 
   var rows = Map<Text, Fact>()
   for key in request.keys {
@@ -80,21 +89,18 @@ fn describe(verdict: Verdict<Source>) -> Text {
   }
 }
 
-fn main() {
-  var batch = Batch.new(payment_rules(), [
-    Payment { account: "AC-1", cents: 500, currency: "EUR", reference: "r1" },
-    Payment { account: "AC-1", cents: 900, currency: "USD", reference: "r2" },
-    Payment { account: "oops", cents: 0, currency: "EUR", reference: "r3" },
-    Payment { account: "AC-9", cents: 100, currency: "EUR", reference: "r4" },
-    Payment { account: "AC-2", cents: 250, currency: "EUR", reference: "r5" },
-    Payment { account: "AC-3", cents: 700, currency: "JPY", reference: "r6" },
-  ])
-
+// Returns the payments that couldn't be verified, and the known answers for the next batch.
+fn validate(
+  take payments: List<Payment>,
+  take known: Known<Source, Fact>,
+  now: Int,
+) -> (List<Payment>, Known<Source, Fact>) {
+  var batch = Batch.with_known(payment_rules(), payments, known, now)
   while batch.next_round() is some(requests) {
     Console.print("next round")
     for request in requests {
       Console.print("  {request.kind}: {request.keys.join(" ")}")
-      rows = fetch(request) catch e {
+      rows = fetch(request, now) catch e {
         batch.answer_failed(request, e.reason)
         continue
       }
@@ -103,7 +109,31 @@ fn main() {
     }
   }
 
-  for index, verdict in batch.finish() {
+  (judged, handed_on) = batch.finish_with_known()
+  var unverified = List<Payment>()
+  for index, (payment, verdict) in judged {
     Console.print("payment {index + 1} is {describe(verdict)}")
+    if verdict is :unverifiable(_) { unverified.push(payment) }
   }
+
+  (unverified, handed_on)
+}
+
+fn main() {
+  payments: List<Payment> = [
+    Payment { account: "AC-1", cents: 500, currency: "EUR", reference: "r1" },
+    Payment { account: "AC-1", cents: 900, currency: "USD", reference: "r2" },
+    Payment { account: "oops", cents: 0, currency: "EUR", reference: "r3" },
+    Payment { account: "AC-9", cents: 100, currency: "EUR", reference: "r4" },
+    Payment { account: "AC-2", cents: 250, currency: "EUR", reference: "r5" },
+    Payment { account: "AC-3", cents: 700, currency: "JPY", reference: "r6" },
+  ]
+
+  (unverified, known) = validate(payments, Known.new(), now: 1000)
+
+  // The account is known by now, so the retry asks only about its region and the reference.
+  Console.print(
+    "retrying {unverified.size.with_noun("payment", "payments")} with {known.answers.size} known answers"
+  )
+  _ = validate(unverified, known, now: 1010)
 }

@@ -1,6 +1,6 @@
 import system { FakeLog, FakeStdout }
 
-test "the demo shows its rounds, and each kind of verdict" {
+test "the demo shows its rounds, each kind of verdict, and a retry" {
   var stdout = FakeStdout.new()
   code = with Console = edit stdout, Log = FakeLog.new() { main() }
   expect code == 0
@@ -19,5 +19,10 @@ test "the demo shows its rounds, and each kind of verdict" {
     "payment 4 is invalid: account doesn't exist",
     "payment 5 is invalid: reference was already used",
     "payment 6 is unverifiable: account needs regions/asia",
+    "retrying 1 payment with 11 known answers",
+    "next round",
+    "  regions: asia",
+    "  references: r6",
+    "payment 1 is valid",
   ]
 }
