@@ -116,6 +116,7 @@ pub fn Batch.next_round(edit self) -> List<Request<Kind>>? {
 
   needed = advance_all(edit @records, @rules, @ledger)
   fresh = @ledger.ask(needed)
+  prove if not fresh.is_empty() { needed.has(fresh[0]) }
   proof all_stay_sound(@records, @rules, old @ledger, @ledger)
   if fresh.is_empty() { none } else { pack(fresh, @rules.limits) }
 }
@@ -266,6 +267,12 @@ pub fn Batch.finish_with_known(take self) -> (List<(Record, Verdict<Kind>)>, Kno
   Batch { rules, records, ledger } = take self
   var concluded = take records
   verdicts = conclude(edit concluded, rules, ledger)
+  prove every at, verdict in verdicts {
+    if (old self).is_settled() { not verdict.awaits_answer() }
+  } by {
+    awaits_nothing(concluded[at], verdict, rules, ledger)
+  }
+
   var judged = List<(Record, Verdict<Kind>)>()
   for at, progress in take concluded { judged.push((progress.into_record(), verdicts[at])) }
   (judged, ledger.into_known())

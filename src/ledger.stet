@@ -13,6 +13,13 @@ pub type Answer<Fact: Owned> = found(Fact) | missing | failed(Text)
 internal type AnswerView<Fact: Owned> = found(read Fact) | missing | failed(Str)
 
 internal fn Answer.view(self) -> AnswerView<Fact> {
+  // The claims about what's recorded are stated through this, so it mustn't alter an answer.
+  claim match self {
+    :found(fact) => result is :found(seen) and identical(seen, fact)
+    :missing => result is :missing
+    :failed(reason) => result is :failed(seen) and seen == reason
+  }
+
   match self {
     :found(fact) => :found(fact)
     :missing => :missing

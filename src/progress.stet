@@ -248,6 +248,10 @@ internal fn Progress.verdict(
     add_findings(rule, @outcomes[index], ledger, edit problems, edit gaps)
   }
 
+  prove every problem in problems { @has_evidence_of(problem, rules, ledger) }
+  prove (problems.is_empty() and gaps.is_empty())
+    == every index in 0..rules.stages.size { @passed(index, rules, ledger) }
+
   Verdict.of_findings(problems, gaps)
 }
 
