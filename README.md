@@ -2,7 +2,7 @@
 
 A Stet package that validates records whose checks need outside facts, such as whether an account exists and which region owns it. You declare rules in stages. It runs all that it can across a batch, and hands you the distinct lookups that it needs next, grouped by kind and limited in size. Your answers unlock further rounds, until each record is valid, invalid or unverifiable.
 
-It does no input or output itself, so you choose how to fetch, retry and time out.
+It does no input or output itself, and reads no clock, so you choose how to fetch, retry and time out. You can keep its answers for later batches, for as long as you trust them.
 
 ## Using it
 Add it to your project with `stet add PATH_TO_THIS_FOLDER local/deferred`.
@@ -62,7 +62,7 @@ invalid: account has to start with AC-
 invalid: account doesn't exist
 unverifiable: no answer about AC-2
 ```
-demo/main.stet goes further, with a check across fields, a reference that mustn't exist, and sources that answer a whole request at once.
+demo/main.stet goes further, with a check across fields, a reference that mustn't exist, sources that answer a whole request at once, and a retry.
 
 ## Declaring rules
 `Rules<Record, Kind, Fact>` is generic over what you validate, the names of your sources, and what those hold. A stage runs for a record only once all the stages that it follows have passed.
@@ -71,6 +71,7 @@ demo/main.stet goes further, with a check across fields, a reference that mustn'
 |-|-|
 | `Rules.new(max_keys)` | Starts the rules, with the most keys that a request may have. |
 | `set_max_keys(kind, max_keys)` | Gives one kind its own limit. |
+| `set_max_found_age(kind, age)`, `set_max_missing_age(kind, age)` | Lets a batch reuse that kind's known answers, found or missing, up to that age. Where you set none, they're never reused. |
 | `field(name, checks)` | Declares a field, with some local checks as its first stage. Each check returns a message, or none. |
 | `look_up(previous, kind, keys, need)` | Adds a stage that asks about the keys which `keys` returns: none for an optional field that's empty, or many for a list. The need is `:present(message)`, `:absent(message)` or `:either`. |
 | `check(previous, check)` | Adds a stage that checks the record against the facts found so far. |
@@ -85,15 +86,54 @@ Use a Stage only with the Rules that returned it, or a later copy of them. Other
 | Call | What it does |
 |-|-|
 | `Batch.new(rules, records)` | Starts a batch, and runs the local checks. The rules can be used again for another. |
+| `Batch.with_known(rules, records, known, now)` | Starts one with known answers, and its time. `Batch.new` has none, and the time 0. |
 | `next_round()` | Returns the requests that are needed next, or none if there's nothing new to ask. It visits every record, so call it once a round and not after each answer. |
 | `answer(kind, key, answer)` | Answers one key with `:found(fact)`, `:missing` or `:failed(reason)`. |
 | `answer_exhaustively(request, found)` | Answers a request with a Map of all that exists. **Keys that it leaves out are missing,** so never pass a reply that may have been cut short, or one from a source that respells keys. |
 | `answer_failed(request, reason)` | Fails each of a request's keys that has no answer yet. |
 | `finish()` | Returns the verdicts, in the records' order. You may call it early, as at a deadline. |
+| `finish_with_known()` | Does the same, but returns each record with its verdict, and the known answers for the next batch. |
 
 Answers may come in any order, and after later rounds. One is refused if its question wasn't asked, or is already answered. A lookup that failed or was never answered is a *gap*. A record is `:invalid(problems, gaps)` if anything is known to be wrong, `:unverifiable(gaps)` if it only has gaps, and otherwise `:valid`.
 
 A million records with two stages of lookups take about a second and 350 MB.
+
+## Carrying answers to the next batch
+A `Known<Kind, Fact>` holds answers between batches. Each is `:found(fact)` or `:missing`, with a time. Times and ages are whole numbers, in a unit of your choice. With the rules above, and `Known` imported too, this checks a file in chunks:
+
+```stet
+rules.set_max_found_age(:accounts, 600)
+
+var known = Known<Source, Text>.new()
+for chunk in chunks {
+  var batch = Batch.with_known(rules, chunk, known, Clock.now().seconds())
+  while batch.next_round() is some(requests) {
+    for request in requests {
+      for key in request.keys { batch.answer(request.kind, key, fetch(request.kind, key)) }
+    }
+  }
+
+  (judged, handed_on) = batch.finish_with_known()
+  known = handed_on
+  for (payment, verdict) in judged {
+    if verdict is :valid { Console.print("{payment.account} is valid") }
+  }
+}
+```
+A known answer is *usable* if the batch's time less its own is from zero to its greatest age, inclusive. It then counts as if the source had just given it, so its question isn't asked and the stages after it don't wait for a round. Any other question is asked as usual, and if that fails it's a gap, whatever was known before.
+
+`finish_with_known` hands back all that came in, with their own times, and each found or missing that you gave the batch, with the batch's time. A new answer replaces an old one, and is kept even if its kind has no age. Nothing is dropped until you say so.
+
+| Call | What it does |
+|-|-|
+| `Known.new()` | Starts an empty collection. |
+| `add(kind, key, finding, time)` | Adds `:found(fact)` or `:missing`, in place of whatever was held for that question. |
+| `get(kind, key)` | Returns the answer's `finding` and `time`, however old it is, or none. |
+| `answers` | Is a read-only Map of them all, in no particular order. To save them, loop with `for lookup, answer in known.answers`, and `add` each back in the next run. |
+| `forget(kind, key)` | Removes one question's answer, if there is one. |
+| `drop_before(time)` | Removes all that are dated before that time. |
+
+A Known can't be copied: a batch takes it, and only `finish_with_known` gives it back. If you keep it in a field, pass `replace(edit @known, Known.new())`. So a batch doesn't pay for the answers that it doesn't need, and a thousand batches of 100 records, with a million known answers, take about 0.1 s in all.
 
 ## What's proved
 Stages
@@ -103,13 +143,19 @@ Stages
 Questions
 - No question is returned twice in one batch.
 - Every question that's returned is needed by a stage of some record, and that record failed no local check of the stage's field, or of the field of any stage that it follows.
-- `next_round` runs every stage that the answers and the local checks allow, and returns each of their lookups that hasn't been asked. If it returns none when every question has its answer, no verdict has an unanswered gap.
+- `next_round` runs every stage that the answers and the local checks allow, and returns each of their lookups that hasn't been asked and has no usable known answer. If it returns none when every question has its answer, no verdict has an unanswered gap.
 - A batch ends: each round that asks anything runs a stage for some record, and none runs twice.
 - A request has at least one key, and no more than its kind's limit. Setting one kind's limit leaves the others alone.
 
 Answers
 - An answer is accepted exactly when its question was asked and has none yet, and it never changes once it's recorded.
 - A reply to a whole request is recorded in full, or not at all if it's refused, and touches no other question. Nothing is recorded as missing unless you answered so, or left it out of an exhaustive reply.
+
+Known answers
+- The only answers that a batch uses, besides those that you give it, are known ones that are usable at its time by the ages in its rules. Setting an age leaves the others alone.
+- A question that has a usable known answer is never asked. The stages and the verdicts read that answer just as they do one that you gave.
+- `finish_with_known` returns each record in order, with the verdict that `finish` would give. It hands back each found or missing that you gave the batch, with the batch's time, and for every other question just what came in. So using an answer never makes it younger, and a lookup that wasn't completed adds and removes nothing.
+- `add`, `forget` and `drop_before` change just the answers that they should.
 
 Verdicts
 - Each record gets its own verdict, in order. It's valid exactly when all of its stages passed, and a lookup passes only on a `:found` or a `:missing` that meets its need.
@@ -120,7 +166,7 @@ Verdicts
 - The package is generic, and the proofs are checked for Int and for the types and rules of the demo and test/large.stet. That no index is out of range is proved for those of test/large.stet.
 - They suppose that your functions return, without a panic or an endless loop.
 - They can't see which fields your function reads. One that you leave out of `also_after` isn't waited for.
-- The claims read the questions and answers through `Ledger.was_asked` and `Ledger.answer_to`, which are one line each and are shared with the code.
+- The claims read the questions and answers through `Ledger.was_asked`, `Ledger.answer_to` and `Known.get`, which are a few lines in all and are shared with the code.
 
 ## What's checked as it runs
 A Stage is compared with the Rules that it's passed to on every call, apart from kinds and filled-in arguments. It's proved that one which gets through stands for a stage of the field that it was declared for. The rest of the comparison, which NOTES.md describes, is only tested, and so is that a Stage is always accepted by its own Rules.
@@ -129,6 +175,7 @@ A Stage is compared with the Rules that it's passed to on every call, apart from
 - That a field keeps the very checks that it was given. The proofs about local checks start from those that it kept.
 - That a round has the fewest requests, and the order of its kinds and keys.
 - That a batch whose rounds are answered in full takes no more rounds than it has lookup stages.
+- That a batch's cost doesn't grow with the known answers that it doesn't need. test/large.stet times it.
 - Which error a refused call fails with, and the errors' messages.
 
-tests/model.tests compares the package with a plain model, on generated rules, records and answers, including batches that are finished early. tests/extremes.tests has odd keys and messages, and hundreds of stages.
+tests/model.tests compares the package with a plain model, on generated rules, records and answers, including batches that are finished early, and series of batches that hand their answers on. tests/extremes.tests has odd keys and messages, and hundreds of stages.
