@@ -1,7 +1,7 @@
 # Notes
 
 ## Open questions about the spec
-None.
+- Under `:any_present`, should a record be valid if one key exists, another's lookup wasn't completed, and no stage follows? Today it's unverifiable, as under every other need, since the ticket excuses only missing keys. Where a stage follows, it has to be: that stage would run without a fact that may exist, against rules 3 and 6.
 
 ## Rules that must always hold
 1. I'm never asked the same question twice in one batch.
@@ -13,6 +13,7 @@ None.
 7. No verdict rests on an answer that's older than I allowed, however many batches it has passed through.
 8. I'm never asked a question that has a usable known answer, and the verdict is the same as if I'd just given that answer.
 9. A lookup that I couldn't complete never becomes a known answer.
+10. Where I need at least one key to be present, a missing key never counts against a record when another of the stage's keys exists.
 
 ## Other rules
 - A local check is any check that follows no lookup, whether it was given to `field` or to `check`. So a failed `check` on the record stops its field's lookups even if they weren't declared to follow it.
@@ -21,7 +22,7 @@ None.
 - A failed lookup isn't retried within its batch. A caller retries before it answers, or puts the unverifiable records in a new batch.
 - The limit on size is for each request, by its number of keys. A round has as many requests as it needs.
 - Two lookups are the same question if their kinds are equal and their keys match byte for byte. A rule that wants "Ann" and "ann" to be one has to normalize its keys.
-- A key that a stage returns twice is asked once, but its fact, problem or gap is listed twice.
+- A key that a stage returns twice is asked once, but its fact, problem or gap is listed twice. `:any_present` has one problem at most.
 - All of the checks that were given to `field` run, even after one has failed.
 - A `check` that's held up by another field hasn't failed, so it doesn't stop the lookups that don't follow it.
 - A stage that's held up by another adds nothing to the verdict.
@@ -30,6 +31,13 @@ None.
 - Declaring two fields with one name fails.
 - A Stage is only for the Rules that returned it, or a later copy of them. Other Rules panic on it, unless they have the same stage: it and each stage that it follows are at the same position, with the same field, function names and need. Kinds, and the arguments that are filled in for a function, aren't compared, so what follows such a Stage may be shown another kind's facts.
 - An exhaustive reply is refused if it has a key that isn't in its request, since a source that respells keys would make the real ones look absent. That can't catch a respelling which is in the request too: if "Ann" and "ann" are both asked and the reply has only "ann", then "Ann" is missing.
+
+### At least one is present
+- An `:any_present` stage asks about all of its keys, even if a known answer shows that one of them exists.
+- It passes once each of its keys is found or missing, and at least one is found.
+- If all of its keys are missing, or it has none, it gives one problem, with no key.
+- If one of its lookups failed or has no answer, that's a gap, whatever its other keys showed. The stage then gives no problem, and the stages after it don't run.
+- If it's held back by a local check or by another stage, it gives no problem, even if it would have had no keys.
 
 ### Known answers
 - A known answer is usable if the batch's time less its own is from zero to its greatest age, inclusive. That's worked out exactly, however far apart the times are.
