@@ -217,10 +217,19 @@ fn has_passed<Record: Owned, Kind: Key + Copy + Owned, Fact: Owned>(
   match (outcome, rule.work) {
     (:checked(problems), _) => problems.is_empty()
     (:needs(lookups), :lookup(_, _, need)) => {
+      // Even if one key is enough, it waits for them all, or later stages could miss a fact.
       lookups.all(lookup => judge(need, ledger.answer_to(lookup)) is :met)
+        and not (need is :any_present(_) and are_all_missing(lookups, ledger))
     }
     else => false
   }
+}
+
+fn are_all_missing<Kind: Key + Copy + Owned, Fact: Owned>(
+  lookups: [Lookup<Kind>],
+  ledger: Ledger<Kind, Fact>,
+) -> Bool {
+  lookups.all(lookup => ledger.answer_to(lookup) is some(:missing))
 }
 
 // A stage that hasn't run adds nothing. It's held up by another, whose problem or gap is in the
@@ -286,6 +295,10 @@ fn add_findings<Record: Owned, Kind: Key + Copy + Owned, Fact: Owned>(
         :unmet(message) => problems.push(Problem { field: rule.field, message, key: lookup.key })
         :unknown(cause) => gaps.push(Gap { field: rule.field, lookup, cause })
       }
+    }
+
+    if need is :any_present(message) and are_all_missing(lookups, ledger) {
+      problems.push(Problem { field: rule.field, message })
     }
   }
 }

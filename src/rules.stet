@@ -14,8 +14,9 @@ pub type Stage { index: Size, field: Text, outlines: List<Outline> }
 data Outline { index: Size, field: Text, functions: List<Text>, need: Need? = none }
 
 // What a lookup has to show for its stage to pass, with the message for when it shows the opposite.
-// Even `either` needs the lookup to be completed.
-pub type Need = present(Text) | absent(Text) | either
+// `present` and `absent` apply to each key, while `any_present` needs at least one of the stage's
+// keys to exist. Even `either` and `any_present` need every lookup to be completed.
+pub type Need = present(Text) | absent(Text) | either | any_present(Text)
 
 // A fact that an earlier stage found for a record.
 pub data Found<Kind: Key + Copy + Owned, Fact: Owned> {
@@ -145,7 +146,8 @@ pub fn Rules.field(edit self, name: Str, take checks: List<fn(Record) -> Text?> 
 
 // Adds a stage to the same field as previous, which asks about each key that `keys` returns. That's
 // given the record, and the facts that were found by the stages that this one follows. If it
-// returns no keys, as for an optional field that's empty, the stage passes.
+// returns no keys, as for an optional field that's empty, the stage passes, unless its need is
+// `any_present`.
 //
 // If the keys come from other fields too, list those fields or their stages in also_after.
 pub fn Rules.look_up(

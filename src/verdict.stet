@@ -9,7 +9,8 @@ pub type Verdict<Kind: Key + Copy + Owned> =
   | invalid(List<Problem>, List<Gap<Kind>>)
   | unverifiable(List<Gap<Kind>>)
 
-// Something that's known to be wrong with a field. If a lookup showed it, this has its key.
+// Something that's known to be wrong with a field. If a lookup showed it, this has its key, unless
+// the need was `any_present`.
 pub data Problem { field: Text, message: Text, key: Text? = none }
 
 // A lookup that a field needed, and that wasn't completed.
@@ -34,6 +35,7 @@ internal spec fn Verdict.awaits_answer(self) -> Bool {
 
 internal type Judgment = met | unmet(Text) | unknown(Cause)
 
+// Judges one key alone. Whether an `any_present` stage has a key that exists is left to the caller.
 internal fn judge<Fact: Owned>(need: Need, answer: AnswerView<Fact>?) -> Judgment {
   match answer {
     none => :unknown(:unanswered)
