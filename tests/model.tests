@@ -16,7 +16,7 @@ type Reply = found_a | found_b | found_c | missing | failed | silent
 type World = [[Reply; 3]; 2]
 
 type KeysFrom = row | facts
-type Want = present | absent | either
+type Want = present | absent | either | any_present
 type Job = field(Word?) | look_up(Source, KeysFrom, Want) | check(Word) | check_row(Word)
 
 // Picks count back from the latest stage, and wrap around.
@@ -69,6 +69,7 @@ fn declare(stages: [(Job, List<Int>)], limit: SmallLimit) -> Rules<List<Word>, S
           :present => :present("missing")
           :absent => :absent("taken")
           :either => :either
+          :any_present => :any_present("all missing")
         }
 
         rules.look_up(earlier[0], kind, keys_from(_, _, origin), need, earlier[1..])
@@ -164,7 +165,12 @@ fn model(
       }
     }
 
-    if problems.size + gaps.size == findings_before { passed.add(index) }
+    if problems.size + gaps.size > findings_before { continue }
+    if job is :look_up(_, _, :any_present) and not facts.any(((at, _)) => at == index) {
+      problems.push(Problem { field, message: "all missing" })
+    } else {
+      passed.add(index)
+    }
   }
 
   if problems.size > 0 { return :invalid(problems, gaps) }
@@ -240,6 +246,21 @@ test "so does a long chain, in every world of two keys" {
   accounts: [Reply; 3] = [each(Reply.all), each(Reply.all), :found_a]
   regions: [Reply; 3] = [each(Reply.all), each(Reply.all), :missing]
   compare(long_chain, [[:a], [:b], [:a, :b], [:c], []], [accounts, regions], 2, each(false, true))
+}
+
+// The last two stages would differ from the model if they were shown only some of the accounts.
+const any_present_chain: List<Step> = [
+  Step { job: :look_up(:account, :row, :any_present), previous: 0, also_after: none },
+  Step { job: :check_row(:c), previous: 1, also_after: none },
+  Step { job: :check(:c), previous: 1, also_after: none },
+  Step { job: :look_up(:region, :facts, :any_present), previous: 0, also_after: none },
+]
+
+test "so does a chain in which one key is enough, in every world of two keys" {
+  accounts: [Reply; 3] = [each(Reply.all), each(Reply.all), :found_a]
+  regions: [Reply; 3] = [each(Reply.all), each(Reply.all), :missing]
+  rows: List<List<Word>> = [[:a], [:a, :b], [:b, :a, :b], [:a, :c], []]
+  compare(any_present_chain, rows, [accounts, regions], 2, each(false, true))
 }
 
 // Gives some of the world's answers with rounds between them, and then finishes at once.
