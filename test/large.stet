@@ -5,7 +5,7 @@
 // release doesn't check, so with this line in deferred.stet that release would fail.
 must only panic explicitly
 
-import deferred { Batch, Found, Known, Request, Rules }
+import deferred { Batch, Found, Known, Need, Request, Rules }
 
 type Source = account | region
 type Facts = [Found<Source, Int>]
@@ -16,24 +16,28 @@ fn owners(_accounts: Accounts, found: Facts) -> List<Text> { found.map(each => "
 
 data Counts { questions: Int = 0, valid: Int = 0, invalid: Int = 0, unverifiable: Int = 0 }
 
-fn account_rules() -> Rules<Accounts, Source, Int> {
+const all_exist = Need.present("no such account")
+
+fn account_rules(take need: Need) -> Rules<Accounts, Source, Int> {
   var rules = Rules<Accounts, Source, Int>.new(max_keys: 500)
-  account = rules.look_up(rules.field("accounts"), :account, ids, :present("no such account"))
+  account = rules.look_up(rules.field("accounts"), :account, ids, need)
   _ = rules.look_up(account, :region, owners, :present("no such region"))
   for kind in Source.all { rules.set_max_found_age(kind, 100) }
   rules.set_max_missing_age(:account, 10)
   rules
 }
 
-// Account n is owned by region n % 100. Region 0 is missing, and region 1 can't be reached.
-fn validate(take records: List<Accounts>) -> Counts {
-  var batch = Batch.new(account_rules(), records), counts = Counts {}
+// Account n is owned by region n % 100, or is missing if n is negative. Region 0 is missing, and
+// region 1 can't be reached.
+fn validate(take records: List<Accounts>, need: Need = all_exist) -> Counts {
+  var batch = Batch.new(account_rules(need), records), counts = Counts {}
   while batch.next_round() is some(requests) {
     for request in requests {
       for key in request.keys {
         counts.questions += 1
         number = key.to_int() else panic("every key is a number")
         batch.answer(request.kind, key, match (request.kind, number) {
+          (:account, _) if number < 0 => :missing
           (:region, 0) => :missing
           (:region, 1) => :failed("timed out")
           else => :found(number % 100)
@@ -62,7 +66,7 @@ fn validate_chunk(chunk: u16, take known: Known<Source, Int>) -> Known<Source, I
   for n in 0..100 { records.push([Int(chunk) * 1000 + n]) }
   records.push([new_account])
 
-  var batch = Batch.with_known(account_rules(), records, known, 1000)
+  var batch = Batch.with_known(account_rules(all_exist), records, known, 1000)
   if batch.next_round() != [Request<Source> { kind: :account, keys: ["{new_account}"] }] {
     panic("chunk {chunk} didn't ask just about its new account")
   }
@@ -103,6 +107,12 @@ fn main() {
   many_keys = validate([List.filled_by(1_000_000, n => n)])
   if many_keys != (Counts { questions: 1_000_100, invalid: 1 }) {
     panic("a record with a million keys gave {many_keys}")
+  }
+
+  missing = List.filled_by(1_000_000, n => -1 - n)
+  one_or_none = validate([missing + [2], missing], :any_present("has no account"))
+  if one_or_none != (Counts { questions: 1_000_002, valid: 1, invalid: 1 }) {
+    panic("needing one of a million keys gave {one_or_none}")
   }
 
   validate_many_chunks()
