@@ -47,6 +47,13 @@ spec fn problems_of<Record: Owned, Kind: Key + Copy + Owned, Fact: Owned>(
 ) -> [Problem] {
   match (outcome, rule.work) {
     (:checked(problems), _) => problems
+    (:needs(lookups), :lookup(_, _, :any_present(message))) => {
+      if has_only_missing_keys(lookups, ledger) {
+        [Problem { field: rule.field, message, key: none }]
+      } else {
+        []
+      }
+    }
     (:needs(lookups), :lookup(_, _, need)) => {
       lookups.flat_map(lookup => problem_with(lookup, rule.field, need, ledger))
     }

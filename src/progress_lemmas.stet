@@ -109,6 +109,24 @@ internal proof fn awaits_nothing<Record: Owned, Kind: Key + Copy + Owned, Fact: 
   }
 }
 
+// Once one key of an `any_present` stage exists, its missing keys don't count against the record:
+// they give no problem and no gap, and don't hold up the later stages.
+pub proof fn missing_keys_do_no_harm<Record: Owned, Kind: Key + Copy + Owned, Fact: Owned>(
+  rule: Rule<Record, Kind, Fact>,
+  outcome: Outcome<Kind>,
+  ledger: Ledger<Kind, Fact>,
+) {
+  require rule.work is :lookup(_, _, :any_present(_))
+  require outcome is :needs(lookups) and has_existing_key(lookups, ledger)
+
+  claim problems_of(rule, outcome, ledger).is_empty() and not is_failure(rule, outcome, ledger)
+  claim every gap in gaps_of(rule, outcome, ledger) {
+    ledger.answer_to(gap.lookup) is none | some(:failed(_))
+  }
+
+  claim is_pass(rule, outcome, ledger) == gaps_of(rule, outcome, ledger).is_empty()
+}
+
 // A record gets the same verdict in any two batches that have the same answers to its own lookups,
 // whatever else they hold, and whenever those answers came.
 pub proof fn verdict_is_independent<Record: Owned, Kind: Key + Copy + Owned, Fact: Owned>(

@@ -73,6 +73,21 @@ spec fn is_met<Kind: Key + Copy + Owned, Fact: Owned>(
     or (ledger.answer_to(lookup) is some(:missing) and need is not :present(_))
 }
 
+spec fn has_existing_key<Kind: Key + Copy + Owned, Fact: Owned>(
+  lookups: [Lookup<Kind>],
+  ledger: Ledger<Kind, Fact>,
+) -> Bool {
+  any lookup in lookups { ledger.answer_to(lookup) is some(:found(_)) }
+}
+
+// This isn't the opposite of has_existing_key, since a lookup may not have been completed.
+spec fn has_only_missing_keys<Kind: Key + Copy + Owned, Fact: Owned>(
+  lookups: [Lookup<Kind>],
+  ledger: Ledger<Kind, Fact>,
+) -> Bool {
+  every lookup in lookups { ledger.answer_to(lookup) is some(:missing) }
+}
+
 spec fn is_pass<Record: Owned, Kind: Key + Copy + Owned, Fact: Owned>(
   rule: Rule<Record, Kind, Fact>,
   outcome: Outcome<Kind>,
@@ -82,7 +97,8 @@ spec fn is_pass<Record: Owned, Kind: Key + Copy + Owned, Fact: Owned>(
     :not_run | :withheld => false
     :checked(problems) => problems.is_empty()
     :needs(lookups) => rule.work is :lookup(_, _, need)
-      and every lookup in lookups { is_met(need, lookup, ledger) }
+      and (every lookup in lookups { is_met(need, lookup, ledger) })
+      and if need is :any_present(_) { has_existing_key(lookups, ledger) }
   }
 }
 
@@ -266,7 +282,11 @@ spec fn is_failure<Record: Owned, Kind: Key + Copy + Owned, Fact: Owned>(
     :not_run | :withheld => false
     :checked(problems) => not problems.is_empty()
     :needs(lookups) => rule.work is :lookup(_, _, need)
-      and any lookup in lookups { is_disproved(need, lookup, ledger) }
+      and if need is :any_present(_) {
+        has_only_missing_keys(lookups, ledger)
+      } else {
+        any lookup in lookups { is_disproved(need, lookup, ledger) }
+      }
   }
 }
 
@@ -279,9 +299,14 @@ spec fn is_evidence_of<Record: Owned, Kind: Key + Copy + Owned, Fact: Owned>(
   match outcome {
     :not_run | :withheld => false
     :checked(problems) => problems.has(problem)
-    :needs(lookups) => rule.work is :lookup(_, _, need) and any lookup in lookups {
-      problem.key == lookup.key and is_disproved(need, lookup, ledger)
-    }
+    :needs(lookups) => rule.work is :lookup(_, _, need)
+      and if need is :any_present(_) {
+        problem.key is none and has_only_missing_keys(lookups, ledger)
+      } else {
+        any lookup in lookups {
+          problem.key == lookup.key and is_disproved(need, lookup, ledger)
+        }
+      }
   }
 }
 
