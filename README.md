@@ -73,7 +73,7 @@ demo/main.stet goes further, with a check across fields, a reference that mustn'
 | `set_max_keys(kind, max_keys)` | Gives one kind its own limit. |
 | `set_max_found_age(kind, age)`, `set_max_missing_age(kind, age)` | Lets a batch reuse that kind's known answers, found or missing, up to that age. Where you set none, they're never reused. |
 | `field(name, checks)` | Declares a field, with some local checks as its first stage. Each check returns a message, or none. |
-| `look_up(previous, kind, keys, need)` | Adds a stage that asks about the keys which `keys` returns: none for an optional field that's empty, or many for a list. The need is `:present(message)`, `:absent(message)` or `:either`. |
+| `look_up(previous, kind, keys, need)` | Adds a stage that asks about the keys which `keys` returns: none for an optional field that's empty, or many for a list. The needs are listed below. |
 | `check(previous, check)` | Adds a stage that checks the record against the facts found so far. |
 
 The last two belong to the same field as `previous`. If one reads other fields too, pass those fields or their stages as `also_after: [...]`, since the package can't see what your function reads. That function is given the record, and the facts found by every stage that it follows, directly or not. It has to be a named function, which may have some arguments filled in, as in `max_length(_, 40)`.
@@ -81,6 +81,23 @@ The last two belong to the same field as `previous`. If one reads other fields t
 A field's *local checks* are those that you passed to `field`, and each of its `check` stages that follows no lookup. If one objects, the record gets no lookups for that field, or for a stage that follows that field by `also_after`. That's so even if the lookup doesn't follow the check, or was declared before it.
 
 Use a Stage only with the Rules that returned it, or a later copy of them. Other Rules panic on it, unless their stage at that position differs only in kinds or filled-in arguments. Then it silently stands for their stage.
+
+### Needs
+| Need | The stage passes if | Otherwise its problems are | With no keys |
+|-|-|-|-|
+| `:present(message)` | every key exists | one for each missing key | it passes |
+| `:absent(message)` | every key is missing | one for each key that exists | it passes |
+| `:either` | every key exists or is missing | none | it passes |
+| `:any_present(message)` | at least one key exists | one in all, with no key | it has that problem |
+
+Here an invoice needs one of its approvers to be on the staff. The stage asks about all of them, and the next is shown the fact of each one who exists:
+
+```stet
+approvers = rules.field("approvers")
+current = rules.look_up(approvers, :staff, approver_ids, :any_present("has no current approver"))
+_ = rules.look_up(current, :departments, departments, :present("is in an unknown department"))
+```
+Under every need, a stage passes only once all of its lookups are completed. So if one approver's lookup fails or gets no answer, this invoice is unverifiable, whether or not another was found.
 
 ## Running a batch
 | Call | What it does |
@@ -158,8 +175,9 @@ Known answers
 - `add`, `forget` and `drop_before` change just the answers that they should.
 
 Verdicts
-- Each record gets its own verdict, in order. It's valid exactly when all of its stages passed, and a lookup passes only on a `:found` or a `:missing` that meets its need.
-- A record is invalid exactly when a check objected, or a `:found` or a `:missing` went against a need. Its problems are just those, and its gaps are just its lookups that failed or have no answer. So a lookup that wasn't completed is never a pass or proof of absence.
+- Each record gets its own verdict, in order. It's valid exactly when all of its stages passed, and a lookup stage passes only if each of its keys has a `:found` or a `:missing`, and those meet its need.
+- A record is invalid exactly when a check objected, a `:missing` went against `:present`, a `:found` went against `:absent`, or an `:any_present` stage ran and had no keys or only missing ones. Its problems are just those, and its gaps are just its lookups that failed or have no answer. So a lookup that wasn't completed is never a pass or proof of absence.
+- An `:any_present` stage gives at most one problem, with its field, your message and no key. If one of its keys exists, it gives none, and it passes unless one of its lookups wasn't completed.
 - A verdict depends only on the rules, the record and the answers to its own lookups, and not on the rest of the batch or the order of the answers.
 
 ### Where the proofs stop
