@@ -159,8 +159,8 @@ Stages
 
 Questions
 - No question is returned twice in one batch.
-- Every question that's returned is needed by a stage of some record, and that record failed no local check of the stage's field, or of the field of any stage that it follows.
-- `next_round` runs every stage that the answers and the local checks allow, and returns each of their lookups that hasn't been asked and has no usable known answer. If it returns none when every question has its answer, no verdict has an unanswered gap.
+- A question is asked only if a stage of some record needs it. It's never asked for a record that failed a local check of that stage's field, or of a field that the stage follows.
+- `next_round` runs every stage that the answers and the local checks allow, and returns each of their lookups that hasn't been asked and has no usable known answer. Once you've answered every question and it returns none, the only gaps are lookups that failed.
 - A batch ends: each round that asks anything runs a stage for some record, and none runs twice.
 - A request has at least one key, and no more than its kind's limit. Setting one kind's limit leaves the others alone.
 
@@ -175,19 +175,21 @@ Known answers
 - `add`, `forget` and `drop_before` change just the answers that they should.
 
 Verdicts
-- Each record gets its own verdict, in order. It's valid exactly when all of its stages passed, and a lookup stage passes only if each of its keys has a `:found` or a `:missing`, and those meet its need.
-- A record is invalid exactly when a check objected, a `:missing` went against `:present`, a `:found` went against `:absent`, or an `:any_present` stage ran and had no keys or only missing ones. Its problems are just those, and its gaps are just its lookups that failed or have no answer. So a lookup that wasn't completed is never a pass or proof of absence.
+- Each record gets its own verdict, in order. It's valid exactly when all of its stages passed. A lookup stage passes only if each of its keys was found or missing, and its need is met.
+- A record is invalid exactly when a check objected, a key that had to be present is missing, one that had to be absent was found, or an `:any_present` stage ran and had no keys or only missing ones. Its problems are just those.
+- A record's gaps are just its lookups that failed or have no answer. Such a lookup is never a pass or proof of absence.
 - An `:any_present` stage gives at most one problem, with its field, your message and no key. If one of its keys exists, it gives none, and it passes unless one of its lookups wasn't completed.
 - A verdict depends only on the rules, the record and the answers to its own lookups, and not on the rest of the batch or the order of the answers.
 
 ### Where the proofs stop
-- The package is generic, and the proofs are checked for Int and for the types and rules of the demo and test/large.stet. That no index is out of range is proved for those of test/large.stet.
-- They suppose that your functions return, without a panic or an endless loop.
+- The package is generic, and the proofs aren't checked for your own types and rules. They're checked for Int, and for the types and rules of the demo and test/large.stet.
+- They cover calls that return, so they don't rule out a panic, or an endless loop in one of your functions. That no index is out of range is proved only for the types and rules of test/large.stet.
 - They can't see which fields your function reads. One that you leave out of `also_after` isn't waited for.
-- The claims read the questions and answers through `Ledger.was_asked`, `Ledger.answer_to` and `Known.get`, which are a few lines in all and are shared with the code.
+- A local check has failed only if it ran and objected. A `check` doesn't run if it follows another field's check that failed, so a value that it would have refused can still be looked up, by a stage that doesn't follow it. To prevent that, pass the check to `field`, or have the lookup follow it.
+- The claims and the code both read questions and answers through `Ledger.was_asked`, `Ledger.answer_to` and `Known.get`, so a mistake in those few lines could go unnoticed by the proofs.
 
 ## What's checked as it runs
-A Stage is compared with the Rules that it's passed to on every call, apart from kinds and filled-in arguments. It's proved that one which gets through stands for a stage of the field that it was declared for. The rest of the comparison, which NOTES.md describes, is only tested, and so is that a Stage is always accepted by its own Rules.
+A Stage is compared with the Rules that it's passed to on every call, apart from kinds and filled-in arguments. It's proved that one which gets through stands for a stage of the field that it was declared for, but if it came from other Rules, that may not be the stage that you meant. The rest of the comparison, which NOTES.md describes, is only tested, and so is that a Stage is always accepted by its own Rules.
 
 ## What's only tested
 - That a field keeps the very checks that it was given. The proofs about local checks start from those that it kept.
