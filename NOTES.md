@@ -1,7 +1,7 @@
 # Notes
 
 ## Open questions about the spec
-- Under `:any_present`, should a record be valid if one key exists, another's lookup wasn't completed, and no stage follows? Today it's unverifiable, as under every other need, since the ticket excuses only missing keys. Where a stage follows, it has to be: that stage would run without a fact that may exist, against rules 3 and 6.
+None.
 
 ## Rules that must always hold
 1. I'm never asked the same question twice in one batch.
@@ -36,7 +36,7 @@
 - An `:any_present` stage asks about all of its keys, even if a known answer shows that one of them exists.
 - It passes once each of its keys is found or missing, and at least one is found.
 - If all of its keys are missing, or it has none, it gives one problem, with no key.
-- If one of its lookups failed or has no answer, that's a gap, whatever its other keys showed. The stage then gives no problem, and the stages after it don't run.
+- If one of its lookups failed or has no answer, that's a gap, even if another key exists and no stage follows. The stage then gives no problem, and the stages after it don't run.
 - If it's held back by a local check or by another stage, it gives no problem, even if it would have had no keys.
 
 ### Known answers

@@ -128,3 +128,13 @@ test "a lookup that wasn't completed is a gap, whether the other key exists or n
   lookup = Lookup<Source> { kind: :staff, key: "U-2" }
   expect batch.finish() == [:unverifiable([Gap { field: "approvers", lookup, cause }])]
 }
+
+test "it's a gap even if another key exists and no stage follows" {
+  var rules = Rules<Invoice, Source, Text>.new(max_keys: 2)
+  _ = rules.look_up(rules.field("approvers"), :staff, approver_ids, :any_present("has none"))
+  var batch = Batch.new(rules, [approved_by(["U-1", "U-2"])])
+  expect batch.next_round() == [request(:staff, ["U-1", "U-2"])]
+  batch.answer(:staff, "U-1", :found("sales"))
+  lookup = Lookup<Source> { kind: :staff, key: "U-2" }
+  expect batch.finish() == [:unverifiable([Gap { field: "approvers", lookup, cause: :unanswered }])]
+}
