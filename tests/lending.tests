@@ -1,5 +1,5 @@
 // Keeping known answers in a field, and changing them while a batch has them.
-import deferred { Batch, Found, Known, Rules, Verdict }
+import deferred { Batch, Finding, Found, Known, Rules, Verdict }
 import ./payments {
   Payment, PaymentBatch, Row, Source, from_accounts, known_of, listed, no_account, request,
 }
@@ -44,4 +44,78 @@ test "an answer that's forgotten while a batch runs is asked again by the next" 
   expect second.next_round() == [request(:accounts, ["AC-1"])]
   second.answer(:accounts, "AC-1", :missing)
   expect service.finish(second) == [no_account("AC-1"), :valid]
+}
+
+// There are few questions and times, so that events often concern the same answer.
+type Word = a | b | c
+type Time = Int where 0 <= it <= 3
+
+type Change = add(Source, Word, Word?, Time) | forget(Source, Word) | drop_before(Time)
+
+// A batch has every Word as an account. A reply that's none is a lookup that fails.
+data Turn { before: List<Change>, now: Time, during: List<Change>, replies: [Finding<Text>?; 3] }
+
+fn finding_of(fact: Word?) -> Finding<Text> {
+  if fact is some(word) { :found(word.name) } else { :missing }
+}
+
+fn Service.change(edit self, change: Change) {
+  match change {
+    :add(kind, key, fact, time) => @store.add(kind, key.name, finding_of(fact), time)
+    :forget(kind, key) => @store.forget(kind, key.name)
+    :drop_before(time) => @store.drop_before(time)
+  }
+}
+
+// The model is a plain list, in which every change takes effect at once.
+type Model { rows: List<Row> = [] }
+
+fn Model.put(edit self, take new: Row) {
+  @rows.retain(row => row.0 != new.0 or row.1 != new.1)
+  @rows.push(new)
+  @rows.sort_by(row => (Int(row.0), row.1[..]))
+}
+
+fn Model.change(edit self, change: Change) {
+  match change {
+    :add(kind, key, fact, time) => @put((kind, key.name, finding_of(fact), time))
+    :forget(kind, key) => @rows.retain(row => row.0 != kind or row.1 != key.name)
+    :drop_before(time) => @rows.retain(row => row.3 >= time)
+  }
+}
+
+fn Model.has_usable(self, key: Word, now: Time) -> Bool {
+  @rows.any(row => row.0 == :accounts and row.1 == key.name and row.2 is :found(_) and row.3 <= now)
+}
+
+test "changes during a batch count as made just after it, and it doesn't see them" (
+  turns: List<Turn>,
+) {
+  var service = Service.new([]), model = Model {}
+  for turn in turns {
+    for change in turn.before {
+      service.change(change)
+      model.change(change)
+    }
+
+    var batch = service.start(Word.all.map(word => word.name), turn.now)
+    for change in turn.during { service.change(change) }
+
+    asked = Word.all.filter(word => not model.has_usable(word, turn.now))
+    expect (batch.next_round() else []).flat_map(each => each.keys) == asked.map(word => "{word}")
+    for word in asked {
+      reply = turn.replies[Int(word)]
+      batch.answer(:accounts, word.name, match reply {
+        some(:found(fact)) => :found(fact)
+        some(:missing) => :missing
+        none => :failed("down")
+      })
+
+      if reply is some(finding) { model.put((:accounts, word.name, finding, turn.now)) }
+    }
+
+    _ = service.finish(batch)
+    for change in turn.during { model.change(change) }
+    expect service.rows() == model.rows
+  }
 }
