@@ -14,6 +14,7 @@ None.
 8. I'm never asked a question that has a usable known answer, and the verdict is the same as if I'd just given that answer.
 9. A lookup that I couldn't complete never becomes a known answer.
 10. Where I need at least one key to be present, a missing key never counts against a record when another of the stage's keys exists.
+11. An answer that I forgot or dropped never comes back because a batch was running at the time.
 
 ## Other rules
 - A local check is any check that follows no lookup, whether it was given to `field` or to `check`. So a failed `check` on the record stops its field's lookups even if they weren't declared to follow it.
@@ -49,3 +50,4 @@ None.
 - Adding a known answer replaces the one that was held for that question, whatever their times.
 - Known answers are listed in no particular order.
 - What a batch costs doesn't grow with the number of known answers that it doesn't need. So the collection is moved into a batch and back out, and is never copied.
+- A KnownStore refuses to take back a Known that was never lent. Whatever it refuses is dropped, and any loan goes on.

@@ -150,7 +150,42 @@ A known answer is *usable* if the batch's time less its own is from zero to its 
 | `forget(kind, key)` | Removes one question's answer, if there is one. |
 | `drop_before(time)` | Removes all that are dated before that time. |
 
-A Known can't be copied: a batch takes it, and only `finish_with_known` gives it back. If you keep it in a field, pass `replace(edit @known, Known.new())`. So a batch doesn't pay for the answers that it doesn't need, and a thousand batches of 100 records, with a million known answers, take about 0.1 s in all.
+A Known can't be copied: a batch takes it, and only `finish_with_known` gives it back. So a batch doesn't pay for the answers that it doesn't need, and a thousand batches of 100 records, with a million known answers, take about 0.1 s in all.
+
+### Keeping them in a field
+If other code may change your known answers while a batch is running, keep them in a `KnownStore<Kind, Fact>`, and lend them to each batch:
+
+```stet
+type Service { rules: Rules<Payment, Source, Text>, store: KnownStore<Source, Text> }
+
+// Fails with :already_lent if another batch has the known answers.
+fn Service.start(edit self, take payments: List<Payment>, now: Int) -> Batch<Payment, Source, Text> {
+  Batch.with_known(@rules, payments, @store.lend(), now)
+}
+
+// This is safe at any time.
+fn Service.close_account(edit self, account: Str) { @store.forget(:accounts, account) }
+
+// Call this for every batch that was started, even one that you give up on.
+fn Service.finish(edit self, take batch: Batch<Payment, Source, Text>) -> List<(Payment, Verdict<Source>)> {
+  (judged, known) = batch.finish_with_known()
+  @store.take_back(known)
+  judged
+}
+```
+
+| Call | What it does |
+|-|-|
+| `KnownStore.new(known)` | Starts a store with those answers. |
+| `lend()` | Returns them, for one batch. If they're already lent, it fails with `:already_lent` and changes nothing. A second batch can wait, or run without them by `Batch.new`. |
+| `add`, `forget`, `drop_before` | Work as a Known's do. While the answers are lent, the changes wait, and the batch doesn't see them. |
+| `take_back(known)` | Takes what the batch handed back, and then makes the waiting changes in order. So they apply to the batch's new answers too. |
+| `write_off()` | Ends a loan that will never come back. It does nothing if there's no loan. |
+| `known` | Is the read-only Known, with its `get` and `answers`. **It's none while they're lent,** so you can't read even a change that you've just made. |
+
+If a batch never hands them back, because it panicked, was dropped or ended with `finish`, every `lend` is refused and the changes pile up until you call `write_off`. The answers that were lent are then lost, and later batches ask again. The store holds just what you added meanwhile and didn't then remove. If that batch does finish after all, `take_back` refuses its answers with `:not_lent`, even during a later loan.
+
+Give answers back only to the store that lent them. A store knows its loan by a number, so it may accept another store's that has the same one. For that reason too, recover by `write_off`, and not by making a new store.
 
 ## What's proved
 Stages
@@ -173,6 +208,8 @@ Known answers
 - A question that has a usable known answer is never asked. The stages and the verdicts read that answer just as they do one that you gave.
 - `finish_with_known` returns each record in order, with the verdict that `finish` would give. It hands back each found or missing that you gave the batch, with the batch's time, and for every other question just what came in. So using an answer never makes it younger, and a lookup that wasn't completed adds and removes nothing.
 - `add`, `forget` and `drop_before` change just the answers that they should.
+- A KnownStore lends just the answers that it holds, and a second `lend` fails and changes nothing. `take_back` succeeds exactly when there's a loan and the answers have its number.
+- After `take_back`, the store holds what came back, with each change that was made during the loan applied in order. After `write_off`, it holds what those changes make of an empty collection. So nothing that you forgot or dropped during the loan is held, unless you then added it again.
 
 Verdicts
 - Each record gets its own verdict, in order. It's valid exactly when all of its stages passed. A lookup stage passes only if each of its keys was found or missing, and its need is met.

@@ -13,6 +13,7 @@ import ./src/ledger
 import ./src/memory
 import ./src/requests
 import ./src/rules
+import ./src/store
 import ./src/verdict
 
 pub type Rules<Record: Owned, Kind: Key + Copy + Owned, Fact: Owned> =
@@ -36,6 +37,8 @@ pub type AnswerError = ledger.AnswerError
 pub type Known<Kind: Key + Copy + Owned, Fact: Owned> = known.Known<Kind, Fact>
 pub type KnownAnswer<Fact: Owned> = known.KnownAnswer<Fact>
 pub type Finding<Fact: Owned> = known.Finding<Fact>
+pub type KnownStore<Kind: Key + Copy + Owned, Fact: Owned> = store.KnownStore<Kind, Fact>
+pub type LoanError = store.LoanError
 
 pub type Verdict<Kind: Key + Copy + Owned> = verdict.Verdict<Kind>
 pub type Problem = verdict.Problem

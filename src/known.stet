@@ -11,6 +11,8 @@ pub data KnownAnswer<Fact: Owned> { finding: Finding<Fact>, time: Int }
 pub unique type Known<Kind: Key + Copy + Owned, Fact: Owned> {
   // Loop over this to list them all. They're in no particular order.
   pub readonly answers: Map<Lookup<Kind>, KnownAnswer<Fact>>,
+  // A KnownStore numbers each loan, from 1, so that it can refuse answers that come back too late.
+  internal loan: Int = 0,
 }
 
 pub fn Known.new() -> Known<Kind, Fact> {

@@ -1,5 +1,8 @@
 // Keeping known answers in a field, and changing them while a batch has them.
-import deferred { Batch, Finding, Found, Known, Rules, Verdict }
+import deferred {
+  Batch, DuplicateField, Finding, Found, Known, KnownStore, LoanError, Rules, Verdict,
+}
+import tasks
 import ./payments {
   Payment, PaymentBatch, Row, Source, from_accounts, known_of, listed, no_account, request,
 }
@@ -14,21 +17,21 @@ fn account_rules() -> Rules<Payment, Source, Text> {
 }
 
 // Keeps its known answers as README.md advises.
-type Service { store: Known<Source, Text> }
+type Service { store: KnownStore<Source, Text> }
 
-fn Service.new(rows: [Row]) -> Service { Service { store: known_of(rows) } }
+fn Service.new(rows: [Row]) -> Service { Service { store: KnownStore.new(known_of(rows)) } }
 
 fn Service.start(edit self, accounts: [Str], now: Int) -> PaymentBatch {
-  Batch.with_known(account_rules(), from_accounts(accounts), replace(edit @store, Known.new()), now)
+  Batch.with_known(account_rules(), from_accounts(accounts), @store.lend(), now)
 }
 
 fn Service.finish(edit self, take batch: PaymentBatch) -> List<Verdict<Source>> {
   (judged, known) = batch.finish_with_known()
-  @store = known
+  @store.take_back(known)
   judged.map(pair => pair.1)
 }
 
-fn Service.rows(self) -> List<Row>? { listed(@store) }
+fn Service.rows(self) -> List<Row>? { listed(try @store.known) }
 
 const ac1: Row = (:accounts, "AC-1", :found("eu"), 1000)
 
@@ -37,6 +40,7 @@ test "an answer that's forgotten while a batch runs is asked again by the next" 
   var first = service.start(["AC-2"], 1010)
   expect first.next_round() == [request(:accounts, ["AC-2"])]
   service.store.forget(:accounts, "AC-1")
+  if each(false, true) { expect service.start(["AC-1"], 1010) fails :already_lent }
   first.answer(:accounts, "AC-2", :found("eu"))
   expect service.finish(first) == [:valid]
 
@@ -44,6 +48,71 @@ test "an answer that's forgotten while a batch runs is asked again by the next" 
   expect second.next_round() == [request(:accounts, ["AC-1"])]
   second.answer(:accounts, "AC-1", :missing)
   expect service.finish(second) == [no_account("AC-1"), :valid]
+}
+
+test "changes apply in order, after the batch's own answers" {
+  var service = Service.new([ac1, (:accounts, "AC-3", :found("eu"), 900)])
+  var batch = service.start(["AC-1", "AC-2"], 1010)
+  expect batch.next_round() == [request(:accounts, ["AC-2"])]
+  service.store.forget(:accounts, "AC-1")
+  service.store.forget(:accounts, "AC-2")
+  service.store.drop_before(950)
+  service.store.add(:accounts, "AC-4", :missing, 940)
+  expect service.store.known is none
+  batch.answer(:accounts, "AC-2", :found("eu"))
+  expect service.finish(batch) == [:valid, :valid]
+  expect service.rows() == [(:accounts, "AC-4", :missing, 940)]
+}
+
+test "writing off a loan keeps just what was added meanwhile, and does nothing at other times" {
+  var service = Service.new([ac1])
+  service.store.write_off()
+  expect service.rows() == [ac1]
+
+  _ = service.start(["AC-1"], 1010).finish()
+  service.store.add(:accounts, "AC-2", :missing, 1011)
+  service.store.add(:accounts, "AC-3", :missing, 1012)
+  service.store.forget(:accounts, "AC-2")
+  service.store.write_off()
+  expect service.rows() == [(:accounts, "AC-3", :missing, 1012)]
+
+  var next = service.start(["AC-1"], 1020)
+  expect next.next_round() == [request(:accounts, ["AC-1"])]
+}
+
+test "a batch that was written off can't bring a forgotten answer back, even during another loan" {
+  var service = Service.new([ac1])
+  late = service.start(["AC-1"], 1010)
+  service.store.forget(:accounts, "AC-1")
+  service.store.write_off()
+  if each(false, true) {
+    expect service.finish(late) fails :not_lent
+  } else {
+    current = service.start(["AC-2"], 1020)
+    expect service.finish(late) fails :not_lent
+    _ = service.finish(current)
+  }
+
+  expect service.rows() == []
+}
+
+test "answers that were never lent are refused, and the loan goes on" {
+  var store = KnownStore.new(known_of([ac1]))
+  lent = store.lend()
+  store.forget(:accounts, "AC-1")
+  expect store.take_back(known_of([ac1])) fails :not_lent
+  store.take_back(lent)
+  expect listed(try store.known) == []
+}
+
+unique type Stub { cents: Int }
+
+test "a fact that can't be copied can be added during a loan" {
+  var store = KnownStore.new(Known<Source, Stub>.new())
+  lent = store.lend()
+  store.add(:references, "a", :found(Stub { cents: 100 }), 1)
+  store.take_back(lent)
+  expect (try store.known).get(:references, "a")?.finding is some(:found(Stub { cents: 100 }))
 }
 
 // There are few questions and times, so that events often concern the same answer.
@@ -118,4 +187,48 @@ test "changes during a batch count as made just after it, and it doesn't see the
     for change in turn.during { model.change(change) }
     expect service.rows() == model.rows
   }
+}
+
+// A bank whose tasks validate payments and close accounts at the same time.
+shared port Bank = Accounts { start, finish, close, is_closed }
+
+type Accounts { service: Service, closed: Set<Text> = Set() }
+
+fn Accounts.start(edit self) -> PaymentBatch fails DuplicateField | LoanError {
+  @service.start(["AC-1", "AC-2"], 1010)
+}
+
+fn Accounts.finish(edit self, take batch: PaymentBatch) -> List<Verdict<Source>> fails LoanError {
+  @service.finish(batch)
+}
+
+fn Accounts.is_closed(self, account: Str) -> Bool { @closed.has(account) }
+
+fn Accounts.close(edit self, account: Str) {
+  @closed.add(account)
+  @service.store.forget(:accounts, account)
+}
+
+// Returns none if another batch has the known answers.
+fn validate_slowly() -> List<Verdict<Source>>? {
+  var batch = Bank.start() catch :already_lent { return none }
+  for each in batch.next_round() else [] {
+    for key in each.keys {
+      batch.answer(each.kind, key, if Bank.is_closed(key) { :missing } else { :found("eu") })
+    }
+  }
+
+  _ = tasks.sleep(1500ms)
+  Bank.finish(batch)
+}
+
+test "closed accounts are invalid afterward, however batches overlap with closing them"
+    with Bank = Accounts { service: Service.new([ac1]) } {
+  starts = [each(0..4), each(0..4), each(0..4), each(0..4)]
+  _ = tasks.map_index(starts.size, task => {
+    _ = tasks.sleep(1s * starts[task])
+    if task < 2 { Bank.close("AC-{task + 1}") } else { _ = validate_slowly() }
+  })
+
+  expect validate_slowly() == [no_account("AC-1"), no_account("AC-2")]
 }

@@ -1,5 +1,5 @@
 // What a user is told when they get something wrong.
-import deferred { AnswerError, Batch, DuplicateField, Stage }
+import deferred { AnswerError, Batch, DuplicateField, LoanError, Stage }
 import runtime
 import sim
 import tasks
@@ -9,6 +9,8 @@ test "each error says what was wrong, and with which field or key" {
   expect "{DuplicateField { name: "payer" }}" == "the field payer is already declared"
   expect "{AnswerError.not_asked("ann")}" == "the key ann wasn't asked for"
   expect "{AnswerError.already_answered("ann")}" == "the key ann already has an answer"
+  expect "{LoanError.already_lent}" == "the known answers are already lent"
+  expect "{LoanError.not_lent}" == "these known answers aren't the ones that are lent"
 }
 
 fn no_objection(_transfer: Transfer, _found: Facts) -> Text? { none }
