@@ -119,21 +119,23 @@ fn validate(
   (unverified, handed_on)
 }
 
-fn main() {
-  payments: List<Payment> = [
-    Payment { account: "AC-1", cents: 500, currency: "EUR", reference: "r1" },
-    Payment { account: "AC-1", cents: 900, currency: "USD", reference: "r2" },
-    Payment { account: "oops", cents: 0, currency: "EUR", reference: "r3" },
-    Payment { account: "AC-9", cents: 100, currency: "EUR", reference: "r4" },
-    Payment { account: "AC-2", cents: 250, currency: "EUR", reference: "r5" },
-    Payment { account: "AC-3", cents: 700, currency: "JPY", reference: "r6" },
-  ]
-
-  (unverified, known) = validate(payments, Known.new(), now: 1000)
+fn process(payments: [Payment]) {
+  (unverified, known) = validate(copy payments, Known.new(), now: 1000)
 
   // The account is known by now, so the retry asks only about its region and the reference.
   Console.print(
     "retrying {unverified.size.with_noun("payment", "payments")} with {known.answers.size} known answers"
   )
   _ = validate(unverified, known, now: 1010)
+}
+
+fn main() {
+  process([
+    Payment { account: "AC-1", cents: 500, currency: "EUR", reference: "r1" },
+    Payment { account: "AC-1", cents: 900, currency: "USD", reference: "r2" },
+    Payment { account: "oops", cents: 0, currency: "EUR", reference: "r3" },
+    Payment { account: "AC-9", cents: 100, currency: "EUR", reference: "r4" },
+    Payment { account: "AC-2", cents: 250, currency: "EUR", reference: "r5" },
+    Payment { account: "AC-3", cents: 700, currency: "JPY", reference: "r6" },
+  ])
 }

@@ -26,3 +26,30 @@ test "the demo shows its rounds, each kind of verdict, and a retry" {
     "payment 1 is valid",
   ]
 }
+
+// Returns the lines that the demo prints about these payments.
+fn reports(payments: [Payment]) -> List<Text> {
+  var stdout = FakeStdout.new()
+  with Console = edit stdout { process(payments) }
+  printed = stdout.out.utf8_lossy()
+  printed.lines().filter(line => line.starts_with("payment ")).map(line => copy line)
+}
+
+const both_r1: List<Payment> = [
+  Payment { account: "AC-1", cents: 500, currency: "EUR", reference: "r1" },
+  Payment { account: "AC-1", cents: 600, currency: "EUR", reference: "r1" },
+]
+
+test "the second payment with a reference is set aside" {
+  expect reports(both_r1)
+    == ["payment 2 is set aside: it repeats the reference r1", "payment 1 is valid"]
+}
+
+test "given straight to one batch, both are valid" {
+  var batch = Batch.new(payment_rules(), both_r1)
+  while batch.next_round() is some(requests) {
+    for request in requests { batch.answer_exhaustively(request, fetch(request, 1000)) }
+  }
+
+  expect batch.finish() == [:valid, :valid]
+}
