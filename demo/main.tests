@@ -53,3 +53,34 @@ test "given straight to one batch, both are valid" {
 
   expect batch.finish() == [:valid, :valid]
 }
+
+// These accounts give a valid payment, one that's retried and an invalid one.
+table Payer | account: Str | currency: Str {
+  european  | "AC-1"       | "EUR"
+  asian     | "AC-3"       | "JPY"
+  unknown   | "AC-9"       | "EUR"
+}
+
+type Reference = r1 | r2 | r3 | r5
+
+test "each repeat of a reference is only set aside, and each other payment fares as it would alone" (
+  drawn: List<(Payer, Reference)>,
+) {
+  payments = drawn.map(((payer, code)) => Payment {
+    account: payer.account,
+    cents: 100,
+    currency: payer.currency,
+    reference: code.name,
+  })
+
+  lines = reports(payments)
+  for index, payment in payments {
+    said = lines.filter_map(line => line.strip_prefix("payment {index + 1} is "))
+    if payments[..index].any(earlier => earlier.reference == payment.reference) {
+      expect said == ["set aside: it repeats the reference {payment.reference}"]
+    } else {
+      alone = reports([payment])
+      expect said == alone.filter_map(line => line.strip_prefix("payment 1 is "))
+    }
+  }
+}
