@@ -32,6 +32,7 @@ None.
 - Declaring two fields with one name fails.
 - A Stage is only for the Rules that returned it, or a later copy of them. Other Rules panic on it, unless they have the same stage: it and each stage that it follows are at the same position, with the same field, function names and need. Kinds, and the arguments that are filled in for a function, aren't compared, so what follows such a Stage may be shown another kind's facts.
 - An exhaustive reply is refused if it has a key that isn't in its request, since a source that respells keys would make the real ones look absent. That can't catch a respelling which is in the request too: if "Ann" and "ann" are both asked and the reply has only "ann", then "Ann" is missing.
+- The demo sets a payment aside even if the earlier one with its reference turns out to be invalid. It numbers payments by their place in its input, in the retry too.
 
 ### At least one is present
 - An `:any_present` stage asks about all of its keys, even if a known answer shows that one of them exists.

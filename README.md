@@ -90,6 +90,8 @@ Use a Stage only with the Rules that returned it, or a later copy of them. Other
 | `:either` | every key exists or is missing | none | it passes |
 | `:any_present(message)` | at least one key exists | one in all, with no key | it has that problem |
 
+**`:absent` doesn't stop two records from taking the same key.** A verdict never depends on the rest of the batch, so if two payments have one unused reference, both are valid. Before you validate, set aside each record whose key an earlier one has, as `set_aside_repeats` does in demo/main.stet. Another batch may also take the key before you've saved the record, so have your database refuse a repeat too, as with a unique index.
+
 Here an invoice needs one of its approvers to be on the staff. The stage asks about all of them, and the next is shown the fact of each one who exists:
 
 ```stet

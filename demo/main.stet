@@ -1,5 +1,5 @@
-// Validates a few payments against an imaginary account service and a list of regions, and then
-// retries those that couldn't be verified.
+// Sets aside payments that repeat a reference, validates the rest against an imaginary account
+// service and a list of regions, and then retries those that couldn't be verified.
 import deferred { Batch, Found, Known, Request, Rules, Verdict }
 
 data Payment { account: Text, cents: Int, currency: Text, reference: Text }
@@ -89,13 +89,32 @@ fn describe(verdict: Verdict<Source>) -> Text {
   }
 }
 
-// Returns the payments that couldn't be verified, and the known answers for the next batch.
+// Returns the positions of the payments that are the first with their reference, and reports the
+// others. A batch judges each payment alone, so it would let two take one unused reference.
+fn set_aside_repeats(payments: [Payment]) -> List<Size> {
+  var references = Set<Text>(), firsts = List<Size>()
+  for position, payment in payments {
+    if references.add(payment.reference) {
+      firsts.push(position)
+    } else {
+      Console.print(
+        "payment {position + 1} is set aside: it repeats the reference {payment.reference}"
+      )
+    }
+  }
+
+  firsts
+}
+
+// Validates the payments at these positions. Returns the positions of those that couldn't be
+// verified, and the known answers for the next batch.
 fn validate(
-  take payments: List<Payment>,
+  payments: [Payment],
+  positions: [Size],
   take known: Known<Source, Fact>,
   now: Int,
-) -> (List<Payment>, Known<Source, Fact>) {
-  var batch = Batch.with_known(payment_rules(), payments, known, now)
+) -> (List<Size>, Known<Source, Fact>) {
+  var batch = Batch.with_known(payment_rules(), positions.map(at => payments[at]), known, now)
   while batch.next_round() is some(requests) {
     Console.print("next round")
     for request in requests {
@@ -110,23 +129,24 @@ fn validate(
   }
 
   (judged, handed_on) = batch.finish_with_known()
-  var unverified = List<Payment>()
-  for index, (payment, verdict) in judged {
-    Console.print("payment {index + 1} is {describe(verdict)}")
-    if verdict is :unverifiable(_) { unverified.push(payment) }
+  var unverified = List<Size>()
+  for index, (_, verdict) in judged {
+    Console.print("payment {positions[index] + 1} is {describe(verdict)}")
+    if verdict is :unverifiable(_) { unverified.push(positions[index]) }
   }
 
   (unverified, handed_on)
 }
 
 fn process(payments: [Payment]) {
-  (unverified, known) = validate(copy payments, Known.new(), now: 1000)
+  firsts = set_aside_repeats(payments)
+  (unverified, known) = validate(payments, firsts, Known.new(), now: 1000)
 
   // The account is known by now, so the retry asks only about its region and the reference.
   Console.print(
     "retrying {unverified.size.with_noun("payment", "payments")} with {known.answers.size} known answers"
   )
-  _ = validate(unverified, known, now: 1010)
+  _ = validate(payments, unverified, known, now: 1010)
 }
 
 fn main() {
@@ -137,5 +157,6 @@ fn main() {
     Payment { account: "AC-9", cents: 100, currency: "EUR", reference: "r4" },
     Payment { account: "AC-2", cents: 250, currency: "EUR", reference: "r5" },
     Payment { account: "AC-3", cents: 700, currency: "JPY", reference: "r6" },
+    Payment { account: "AC-1", cents: 600, currency: "EUR", reference: "r1" },
   ])
 }

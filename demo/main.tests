@@ -5,6 +5,7 @@ test "the demo shows its rounds, each kind of verdict, and a retry" {
   code = with Console = edit stdout, Log = FakeLog.new() { main() }
   expect code == 0
   expect stdout.out.utf8_lossy().lines() == [
+    "payment 7 is set aside: it repeats the reference r1",
     "next round",
     "  accounts: AC-1 AC-9 AC-2",
     "  accounts: AC-3",
@@ -23,7 +24,7 @@ test "the demo shows its rounds, each kind of verdict, and a retry" {
     "next round",
     "  regions: asia",
     "  references: r6",
-    "payment 1 is valid",
+    "payment 6 is valid",
   ]
 }
 
