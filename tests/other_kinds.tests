@@ -46,3 +46,42 @@ test "another Rules' lookup of another kind is refused, and a check after my own
   for kind in Source.all { batch.answer(kind, "ann", :found("yes")) }
   expect batch.finish() == [:invalid([Problem { field: "name", message: "is blocked" }], [])]
 }
+
+// One lookup, with its kind in each of two Rules. Picks count back from the latest stage, and wrap
+// around.
+data Step { kinds: [Source; 2], picks: [u8; 2] }
+type Steps = List<Step> where it.size <= 6
+
+fn followed_by(steps: [Step], index: Int) -> List<Int> {
+  steps[index - 1].picks.map(pick => index - 1 - Int(pick) % index)
+}
+
+// Stage 0 is the field, and each step adds another.
+fn declare(steps: Steps, side: Int) -> (NameRules, List<Stage>) {
+  var rules = NameRules.new(100)
+  var stages: List<Stage> = [rules.field("name")]
+  for step in steps {
+    earlier = followed_by(steps, stages.size).map(at => stages[at])
+    stages.push(rules.look_up(earlier[0], step.kinds[side], itself, :either, earlier[1..]))
+  }
+
+  (rules, stages)
+}
+
+fn has_same_kinds(steps: [Step], index: Int) -> Bool {
+  if index == 0 { return true }
+  kinds = steps[index - 1].kinds
+  kinds[0] == kinds[1] and followed_by(steps, index).all(at => has_same_kinds(steps, at))
+}
+
+test "a Stage is accepted just if it and all that it follows have the same kinds here" (
+  steps: Steps,
+  is_direct: Bool,
+) {
+  sim.allow_panics(steps.size)
+  (mine, _) = declare(steps, 0)
+  (_, foreign) = declare(steps, 1)
+  for index, stage in foreign {
+    expect accepts(mine, stage, is_direct) == has_same_kinds(steps, index)
+  }
+}
