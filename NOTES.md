@@ -30,7 +30,7 @@ None.
 - Problems, gaps and the facts that a stage is shown are in the order that the stages were declared, and then that of their keys.
 - Within a round, a kind's requests are next to each other. Kinds and keys are in the order that they were first needed.
 - Declaring two fields with one name fails.
-- A Stage is only for the Rules that returned it, or a later copy of them. Other Rules panic on it, unless they have the same stage: it and each stage that it follows are at the same position, with the same field, function names and need. Kinds, and the arguments that are filled in for a function, aren't compared, so what follows such a Stage may be shown another kind's facts.
+- A Stage is only for the Rules that returned it, or a later copy of them. Other Rules panic on it, unless they have the same stage: it and each stage that it follows are at the same position, with the same field, function names, kind and need. The arguments that are filled in for a function aren't compared.
 - An exhaustive reply is refused if it has a key that isn't in its request, since a source that respells keys would make the real ones look absent. That can't catch a respelling which is in the request too: if "Ann" and "ann" are both asked and the reply has only "ann", then "Ann" is missing.
 - The demo sets a payment aside even if the earlier one with its reference turns out to be invalid. It numbers payments by their place in its input, in the retry too.
 

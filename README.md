@@ -80,7 +80,7 @@ The last two belong to the same field as `previous`. If one reads other fields t
 
 A field's *local checks* are those that you passed to `field`, and each of its `check` stages that follows no lookup. If one objects, the record gets no lookups for that field, or for a stage that follows that field by `also_after`. That's so even if the lookup doesn't follow the check, or was declared before it.
 
-Use a Stage only with the Rules that returned it, or a later copy of them. Other Rules panic on it, unless their stage at that position differs only in kinds or filled-in arguments. Then it silently stands for their stage.
+`field`, `look_up` and `check` each return a `Stage<Kind>`. Use it only with the Rules that returned it, or a later copy of them. Other Rules panic on it if it, or a stage that it follows, is declared differently there, as by looking up another kind. But filled-in arguments aren't compared, so a Stage with `max_length(_, 40)` silently stands for theirs with `max_length(_, 80)`.
 
 ### Needs
 | Need | The stage passes if | Otherwise its problems are | With no keys |
@@ -228,7 +228,7 @@ Verdicts
 - The claims and the code both read questions and answers through `Ledger.was_asked`, `Ledger.answer_to` and `Known.get`, so a mistake in those few lines could go unnoticed by the proofs.
 
 ## What's checked as it runs
-A Stage is compared with the Rules that it's passed to on every call, apart from kinds and filled-in arguments. It's proved that one which gets through stands for a stage of the field that it was declared for, but if it came from other Rules, that may not be the stage that you meant. The rest of the comparison, which NOTES.md describes, is only tested, and so is that a Stage is always accepted by its own Rules.
+A Stage is compared with the Rules that it's passed to on every call, apart from filled-in arguments. It's proved that one which gets through stands for a stage of the field that it was declared for, but if it came from other Rules, that may not be the stage that you meant. The rest of the comparison, which NOTES.md describes, is only tested, and so is that a Stage is always accepted by its own Rules.
 
 ## What's only tested
 - That a field keeps the very checks that it was given. The proofs about local checks start from those that it kept.

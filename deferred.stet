@@ -19,7 +19,7 @@ import ./src/verdict
 pub type Rules<Record: Owned, Kind: Key + Copy + Owned, Fact: Owned> =
   rules.Rules<Record, Kind, Fact>
 
-pub type Stage = rules.Stage
+pub type Stage<Kind: Key + Copy + Owned> = rules.Stage<Kind>
 pub type Need = rules.Need
 pub type Found<Kind: Key + Copy + Owned, Fact: Owned> = rules.Found<Kind, Fact>
 pub type MaxKeys = requests.MaxKeys

@@ -5,13 +5,18 @@ import ./requests { Limits, MaxKeys }
 
 // Refers to a stage, so that later ones can follow it. Use it only with the Rules that it came
 // from, or a later copy of them. Other Rules panic on it, unless their stage at its position
-// differs only in kinds or filled-in arguments, which aren't compared.
-pub type Stage { index: Size, field: Text, outlines: List<Outline> }
+// differs only in filled-in arguments, which aren't compared.
+pub type Stage<Kind: Key + Copy + Owned> { index: Size, field: Text, outlines: List<Outline<Kind>> }
 
 // Rules are plain values with no identity, so a Stage is recognized by how it and the stages that
-// it follows were declared. Functions are kept by name, and kinds not at all, so that Stage needn't
-// be generic.
-data Outline { index: Size, field: Text, functions: List<Text>, need: Need? = none }
+// it follows were declared. Functions are kept by name, so that Stage needn't be generic over
+// Record and Fact.
+data Outline<Kind: Key + Copy + Owned> {
+  index: Size,
+  field: Text,
+  functions: List<Text>,
+  lookup: (Kind, Need)? = none,
+}
 
 // What a lookup has to show for its stage to pass, with the message for when it shows the opposite.
 // `present` and `absent` apply to each key, while `any_present` needs at least one of the stage's
@@ -118,7 +123,7 @@ pub fn Rules.set_max_missing_age(edit self, kind: Kind, max_age: MaxAge) {
 
 // Declares a field with its local checks, which are its first stage. Each check returns what's
 // wrong, or none, and all of them are run.
-pub fn Rules.field(edit self, name: Str, take checks: List<fn(Record) -> Text?> = []) -> Stage
+pub fn Rules.field(edit self, name: Str, take checks: List<fn(Record) -> Text?> = []) -> Stage<Kind>
     fails DuplicateField {
   claim fails == (old @stages).any(rule => rule.field == name)
   claim if succeeds {
@@ -152,12 +157,12 @@ pub fn Rules.field(edit self, name: Str, take checks: List<fn(Record) -> Text?> 
 // If the keys come from other fields too, list those fields or their stages in also_after.
 pub fn Rules.look_up(
   edit self,
-  previous: Stage,
+  previous: Stage<Kind>,
   kind: Kind,
   take keys: fn(Record, [Found<Kind, Fact>]) -> List<Text>,
   take need: Need,
-  also_after: [Stage] = [],
-) -> Stage {
+  also_after: [Stage<Kind>] = [],
+) -> Stage<Kind> {
   claim @has_added(result, old self) and @follows(result, previous, also_after)
   claim identical(@stages[result.index].work, :lookup(kind, old keys, old need))
 
@@ -171,10 +176,10 @@ pub fn Rules.look_up(
 // up for that field, even by a stage that doesn't follow it.
 pub fn Rules.check(
   edit self,
-  previous: Stage,
+  previous: Stage<Kind>,
   take check: fn(Record, [Found<Kind, Fact>]) -> Text?,
-  also_after: [Stage] = [],
-) -> Stage {
+  also_after: [Stage<Kind>] = [],
+) -> Stage<Kind> {
   claim @has_added(result, old self) and @follows(result, previous, also_after)
   claim identical(@stages[result.index].work, :check(old check))
 
@@ -183,10 +188,10 @@ pub fn Rules.check(
 
 fn Rules.add(
   edit self,
-  previous: Stage,
-  also_after: [Stage],
+  previous: Stage<Kind>,
+  also_after: [Stage<Kind>],
   take work: Work<Record, Kind, Fact>,
-) -> Stage {
+) -> Stage<Kind> {
   proved require work is not :local(_)
 
   claim @has_added(result, old self) and @follows(result, previous, also_after)
@@ -219,7 +224,7 @@ internal fn Rules.reads_any(self, rule: Rule<Record, Kind, Fact>, fields: Set<Te
   fields.has(rule.field) or rule.after.any(earlier => fields.has(@stages[earlier].field))
 }
 
-fn Rules.has(self, stage: Stage) -> Bool {
+fn Rules.has(self, stage: Stage<Kind>) -> Bool {
   claim if result {
     stage.index < @stages.size and @stages[stage.index].field == stage.field
   }
@@ -227,7 +232,7 @@ fn Rules.has(self, stage: Stage) -> Bool {
   stage.index < @stages.size and stage == @stage_at(stage.index)
 }
 
-fn Rules.stage_at(self, index: Size) -> Stage {
+fn Rules.stage_at(self, index: Size) -> Stage<Kind> {
   proved require index < @stages.size
 
   claim result.index == index and result.field == @stages[index].field
@@ -237,19 +242,24 @@ fn Rules.stage_at(self, index: Size) -> Stage {
   Stage { index, field: rule.field, outlines }
 }
 
-fn Rule.outline(self, index: Size) -> Outline {
+fn Rule.outline(self, index: Size) -> Outline<Kind> {
   match @work {
     :local(checks) => Outline {
       index,
       field: @field,
       functions: checks.map(check => "{check.run}"),
     }
-    :lookup(_, keys, need) => Outline { index, field: @field, functions: ["{keys}"], need }
+    :lookup(kind, keys, need) => Outline {
+      index,
+      field: @field,
+      functions: ["{keys}"],
+      lookup: (kind, need),
+    }
     :check(check) => Outline { index, field: @field, functions: ["{check}"] }
   }
 }
 
-spec fn Rules.has_added(self, stage: Stage, before: Rules<Record, Kind, Fact>) -> Bool {
+spec fn Rules.has_added(self, stage: Stage<Kind>, before: Rules<Record, Kind, Fact>) -> Bool {
   stage.index == before.stages.size
     and @stages.size == stage.index + 1
     and @stages[stage.index].field == stage.field
@@ -269,7 +279,12 @@ spec fn sets_only<Kind: Key + Copy + Owned>(
 }
 
 // The stage follows those that were given and all that they follow, and no others.
-spec fn Rules.follows(self, stage: Stage, previous: Stage, also_after: [Stage]) -> Bool {
+spec fn Rules.follows(
+  self,
+  stage: Stage<Kind>,
+  previous: Stage<Kind>,
+  also_after: [Stage<Kind>],
+) -> Bool {
   stage.index < @stages.size
     and @stages[stage.index].field == previous.field
     and @waits_for(stage, previous)
@@ -280,7 +295,7 @@ spec fn Rules.follows(self, stage: Stage, previous: Stage, also_after: [Stage]) 
     }
 }
 
-spec fn Rules.leads_to(self, earlier: Int, stage: Stage) -> Bool {
+spec fn Rules.leads_to(self, earlier: Int, stage: Stage<Kind>) -> Bool {
   stage.index < @stages.size and (earlier == stage.index or @stages[stage.index].after.has(earlier))
 }
 
@@ -289,7 +304,7 @@ spec fn is_rising(indexes: [Size]) -> Bool {
 }
 
 // Wherever earlier came from, the stage waits for one of the field that earlier was declared for.
-spec fn Rules.waits_for(self, stage: Stage, earlier: Stage) -> Bool {
+spec fn Rules.waits_for(self, stage: Stage<Kind>, earlier: Stage<Kind>) -> Bool {
   earlier.index < stage.index < @stages.size
     and @stages[stage.index].after.has(earlier.index)
     and @stages[earlier.index].field == earlier.field

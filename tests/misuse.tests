@@ -3,7 +3,9 @@ import deferred { AnswerError, Batch, DuplicateField, LoanError, Stage }
 import runtime
 import sim
 import tasks
-import ./bank { BankRules, Facts, Transfer, owners, paid_by, payer_format, payer_id, request }
+import ./bank {
+  BankRules, Facts, Source, Transfer, owners, paid_by, payer_format, payer_id, request,
+}
 
 test "each error says what was wrong, and with which field or key" {
   expect "{DuplicateField { name: "payer" }}" == "the field payer is already declared"
@@ -20,7 +22,7 @@ fn objection(_transfer: Transfer, _found: Facts) -> Text? { "is wrong" }
 type Use = before_lookup | before_check | also_before_lookup | also_before_check
 
 // Returns the message of the panic, or none if the rules accept the stage.
-fn refusal(rules: BankRules, stage: Stage, use: Use) -> Text? {
+fn refusal(rules: BankRules, stage: Stage<Source>, use: Use) -> Text? {
   tasks.isolated(() => {
     var extended = copy rules
     _ = match use {
@@ -74,7 +76,7 @@ fn never_blank(_transfer: Transfer) -> Text? { none }
 type Difference = name | no_check | other_check | keys | need | message | work | followed | last
 
 // Declares four stages, with at most one difference, and returns the last of them.
-fn variation(difference: Difference?) -> (BankRules, Stage) {
+fn variation(difference: Difference?) -> (BankRules, Stage<Source>) {
   var rules = BankRules.new(100)
   payee = rules.field("payee")
   payer = rules.field(if difference == :name { "sender" } else { "payer" }, match difference {

@@ -57,7 +57,7 @@ fn plan(steps: [Step]) -> List<(Job, List<Int>)> {
 }
 
 fn declare(stages: [(Job, List<Int>)], limit: SmallLimit) -> Rules<List<Word>, Source, Word> {
-  var rules = Rules<List<Word>, Source, Word>.new(limit), handles = List<Stage>()
+  var rules = Rules<List<Word>, Source, Word>.new(limit), handles = List<Stage<Source>>()
   for index, (job, followed) in stages {
     earlier = followed.map(at => handles[at])
     handles.push(match job {

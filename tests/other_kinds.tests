@@ -15,7 +15,7 @@ fn is_not_blocked(_name: Text, found: Facts) -> Text? {
 }
 
 // Tries a check directly after the stage, or else one that also follows it.
-fn accepts(rules: NameRules, stage: Stage, is_direct: Bool) -> Bool {
+fn accepts(rules: NameRules, stage: Stage<Source>, is_direct: Bool) -> Bool {
   tasks.isolated(() => {
     var extended = copy rules
     _ = if is_direct {
@@ -57,9 +57,9 @@ fn followed_by(steps: [Step], index: Int) -> List<Int> {
 }
 
 // Stage 0 is the field, and each step adds another.
-fn declare(steps: Steps, side: Int) -> (NameRules, List<Stage>) {
+fn declare(steps: Steps, side: Int) -> (NameRules, List<Stage<Source>>) {
   var rules = NameRules.new(100)
-  var stages: List<Stage> = [rules.field("name")]
+  var stages: List<Stage<Source>> = [rules.field("name")]
   for step in steps {
     earlier = followed_by(steps, stages.size).map(at => stages[at])
     stages.push(rules.look_up(earlier[0], step.kinds[side], itself, :either, earlier[1..]))
