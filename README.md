@@ -115,6 +115,8 @@ Under every need, a stage passes only once all of its lookups are completed. So 
 
 Answers may come in any order, and after later rounds. One is refused if its question wasn't asked, or is already answered. A lookup that failed or was never answered is a *gap*. A record is `:invalid(problems, gaps)` if anything is known to be wrong, `:unverifiable(gaps)` if it only has gaps, and otherwise `:valid`.
 
+A gap's `cause` is `:unanswered` or `:failed(reason)`. The reason is a `Frozen<Text>`, so read it as `reason.value`. Each call of `answer` or `answer_failed` keeps one copy of its reason, which all of its gaps share, and which outlasts the batch.
+
 A million records with two stages of lookups take about a second and 350 MB.
 
 ## Carrying answers to the next batch

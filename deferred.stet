@@ -44,3 +44,4 @@ pub type Verdict<Kind: Key + Copy + Owned> = verdict.Verdict<Kind>
 pub type Problem = verdict.Problem
 pub type Gap<Kind: Key + Copy + Owned> = verdict.Gap<Kind>
 pub type Cause = verdict.Cause
+pub type Reason = ledger.Reason

@@ -1,6 +1,6 @@
 // Takes a list of records through the rules, a round of lookups at a time.
 import ./known { Known }
-import ./ledger { Answer, AnswerError, Ledger, Lookup }
+import ./ledger { Answer, AnswerError, KeptAnswer, Ledger, Lookup }
 import ./memory { Memory }
 import ./progress { Progress, awaits_nothing, is_verdict_for, stays_sound }
 import ./requests { Request, pack, times_requested }
@@ -126,13 +126,26 @@ pub fn Batch.answer(edit self, kind: Kind, key: Str, take answer: Answer<Fact>) 
   claim succeeds == (old @ledger).is_open(Lookup { kind, key })
   claim every lookup: Lookup<Kind> {
     if succeeds and lookup.kind == kind and lookup.key == key {
-      identical(@ledger.answer_to(lookup), some((old answer).view()))
+      @ledger.has_answer(lookup, old answer)
     } else {
       identical(@ledger.answer_to(lookup), (old @ledger).answer_to(lookup))
     }
   }
 
-  @ledger.record(Lookup { kind, key }, answer)
+  @record(Lookup { kind, key }, answer.into_kept())
+}
+
+fn Batch.record(edit self, lookup: Lookup<Kind>, take answer: KeptAnswer<Fact>) {
+  claim succeeds == (old @ledger).is_open(lookup)
+  claim every other: Lookup<Kind> {
+    if succeeds and other == lookup {
+      identical(@ledger.answer_to(other), some((old answer).view()))
+    } else {
+      identical(@ledger.answer_to(other), (old @ledger).answer_to(other))
+    }
+  }
+
+  @ledger.record(lookup, answer)
   proof all_stay_sound(@records, @rules, old @ledger, @ledger)
 }
 
@@ -211,8 +224,9 @@ pub fn Batch.answer_failed(edit self, request: Request<Kind>, reason: Str) fails
     if not @ledger.was_asked(lookup) { fail AnswerError.not_asked(lookup.key) }
   }
 
+  shared_reason = Frozen.of(copy reason)
   for lookup in lookups {
-    if @ledger.answer_to(lookup) is none { @answer(lookup.kind, lookup.key, :failed(reason)) }
+    if @ledger.answer_to(lookup) is none { @record(lookup, :failed(shared_reason)) }
   }
 }
 

@@ -9,10 +9,24 @@ pub data Lookup<Kind: Key + Copy + Owned> { kind: Kind, key: Text }
 // refusal is `failed`, with the reason.
 pub type Answer<Fact: Owned> = found(Fact) | missing | failed(Text)
 
-// An answer as the stages see it, which is the same whether it was just given or was known.
-internal type AnswerView<Fact: Owned> = found(read Fact) | missing | failed(Str)
+// Why a lookup failed. It may be a whole error page, so every key and gap that has it shares one.
+pub type Reason = Frozen<Text>
 
-internal fn Answer.view(self) -> AnswerView<Fact> {
+// An answer as the ledger keeps it.
+internal type KeptAnswer<Fact: Owned> = found(Fact) | missing | failed(Reason)
+
+internal fn Answer.into_kept(take self) -> KeptAnswer<Fact> {
+  match take self {
+    :found(fact) => :found(fact)
+    :missing => :missing
+    :failed(reason) => :failed(Frozen.of(reason))
+  }
+}
+
+// An answer as the stages see it, which is the same whether it was just given or was known.
+internal type AnswerView<Fact: Owned> = found(read Fact) | missing | failed(read Reason)
+
+internal fn KeptAnswer.view(self) -> AnswerView<Fact> {
   // The claims about what's recorded are stated through this, so it mustn't alter an answer.
   claim match self {
     :found(fact) => result is :found(seen) and identical(seen, fact)
@@ -41,7 +55,7 @@ AnswerError is Shown {
 
 internal type Ledger<Kind: Key + Copy + Owned, Fact: Owned> {
   // A lookup is added when it's asked, and holds none until it's answered.
-  entries: Map<Lookup<Kind>, Answer<Fact>?>,
+  entries: Map<Lookup<Kind>, KeptAnswer<Fact>?>,
   // Known answers are read where they are, so those that aren't needed cost nothing.
   internal readonly memory: Memory<Kind, Fact>,
 }
@@ -92,7 +106,7 @@ internal fn Ledger.expect_open(self, lookup: Lookup<Kind>) {
   if @answer_to(lookup) is not none { fail AnswerError.already_answered(lookup.key) }
 }
 
-internal fn Ledger.record(edit self, lookup: Lookup<Kind>, take answer: Answer<Fact>) {
+internal fn Ledger.record(edit self, lookup: Lookup<Kind>, take answer: KeptAnswer<Fact>) {
   claim succeeds == ((old self).was_asked(lookup) and (old self).answer_to(lookup) is none)
   claim if succeeds {
     identical(@answer_to(lookup), some((old answer).view()))
@@ -147,6 +161,14 @@ internal spec fn Ledger.answer_is(self, lookup: Lookup<Kind>, finding: Finding<F
   match finding {
     :found(fact) => @answer_to(lookup) is some(:found(seen)) and identical(seen, fact)
     :missing => @answer_to(lookup) is some(:missing)
+  }
+}
+
+internal spec fn Ledger.has_answer(self, lookup: Lookup<Kind>, answer: Answer<Fact>) -> Bool {
+  match answer {
+    :found(fact) => @answer_to(lookup) is some(:found(seen)) and identical(seen, fact)
+    :missing => @answer_to(lookup) is some(:missing)
+    :failed(reason) => @answer_to(lookup) is some(:failed(seen)) and seen.value == reason
   }
 }
 

@@ -14,7 +14,7 @@ fn empty_ledger() -> Ledger<Source, Int> {
 test "a lookup is asked once, whether or not it has been answered" {
   var ledger = empty_ledger()
   expect ledger.ask([ann, bo, ann]) == [ann, bo]
-  ledger.record(ann, each(Answer<Int>.found(1), :missing, :failed("timed out")))
+  ledger.record(ann, each(KeptAnswer<Int>.found(1), :missing, :failed(Frozen.of("timed out"))))
   expect ledger.ask([ann, bo, ann_region]) == [ann_region]
 }
 

@@ -1,5 +1,5 @@
 // What a batch concludes about an answer, and about a record.
-import ./ledger { AnswerView, Lookup }
+import ./ledger { AnswerView, Lookup, Reason }
 import ./rules { Need }
 
 // A record with a problem is invalid whatever its gaps would have shown. They're listed because
@@ -16,7 +16,7 @@ pub data Problem { field: Text, message: Text, key: Text? = none }
 // A lookup that a field needed, and that wasn't completed.
 pub data Gap<Kind: Key + Copy + Owned> { field: Text, lookup: Lookup<Kind>, cause: Cause }
 
-pub type Cause = failed(Text) | unanswered
+pub type Cause = failed(Reason) | unanswered
 
 internal fn Verdict.of_findings(
   take problems: List<Problem>,

@@ -17,7 +17,7 @@ table Outage  | accounts: Int | fails_each_key: Bool {
 }
 
 fn has_only_gap(verdict: Verdict<Source>, reason: Str) -> Bool {
-  verdict is :unverifiable([gap]) and gap.cause is :failed(given) and given == reason
+  verdict is :unverifiable([gap]) and gap.cause is :failed(given) and given.value == reason
 }
 
 fn Outage.run(self, reason: Str, hands_on: Bool) {

@@ -119,11 +119,11 @@ test "a key that's known to exist doesn't stop the others from being asked and w
 
 test "a lookup that wasn't completed is a gap, whether the other key exists or not" {
   other = each(Answer<Text>.found("sales"), Answer<Text>.missing)
-  cause = each(Cause.failed("timed out"), Cause.unanswered)
+  cause = each(Cause.failed(Frozen.of("timed out")), Cause.unanswered)
   var batch = Batch.new(invoice_rules(), [approved_by(["U-1", "U-2"])])
   expect batch.next_round() == [request(:staff, ["U-1", "U-2"])]
   batch.answer(:staff, "U-1", other)
-  if cause is :failed(reason) { batch.answer(:staff, "U-2", :failed(reason)) }
+  if cause is :failed(reason) { batch.answer(:staff, "U-2", :failed(reason.value)) }
   expect batch.next_round() is none
   lookup = Lookup<Source> { kind: :staff, key: "U-2" }
   expect batch.finish() == [:unverifiable([Gap { field: "approvers", lookup, cause }])]

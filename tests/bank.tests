@@ -39,7 +39,7 @@ pub fn unanswered(field: Str, kind: Source, key: Str) -> Gap<Source> {
 }
 
 pub fn timed_out(field: Str, kind: Source, key: Str) -> Gap<Source> {
-  Gap { field, lookup: Lookup { kind, key }, cause: :failed("timed out") }
+  Gap { field, lookup: Lookup { kind, key }, cause: :failed(Frozen.of("timed out")) }
 }
 
 pub fn no_account(field: Str, key: Str) -> Problem {

@@ -20,7 +20,8 @@ test "a retry asks only what failed, and what has no age" {
   batch.answer(:regions, "eu", :found("Europe"))
   batch.answer(:regions, "asia", :failed("down"))
   (judged, known) = batch.finish_with_known()
-  expect judged == [(first, :valid), (second, account_gap(:regions, "asia", :failed("down")))]
+  expect judged
+    == [(first, :valid), (second, account_gap(:regions, "asia", :failed(Frozen.of("down"))))]
   expect listed(known) == [
     (:accounts, "AC-1", :found("eu"), 1000),
     (:accounts, "AC-2", :found("asia"), 1000),
@@ -68,7 +69,14 @@ test "a lookup that fails or gets no answer is a gap, and leaves the old answer 
   if has_failed { batch.answer(:accounts, "AC-1", :failed("down")) }
   (judged, known) = batch.finish_with_known()
   expect judged == [
-    (ac1, account_gap(:accounts, "AC-1", if has_failed { :failed("down") } else { :unanswered })),
+    (
+      ac1,
+      account_gap(
+        :accounts,
+        "AC-1",
+        if has_failed { :failed(Frozen.of("down")) } else { :unanswered },
+      ),
+    ),
   ]
   expect listed(known) == ac1_in_eu
 }

@@ -151,7 +151,8 @@ fn model(
         asked.add(lookup)
         match answer_for(world[Int(kind)][Int(word)]) {
           none => gaps.push(Gap { field, lookup, cause: :unanswered })
-          some(:failed(reason)) => gaps.push(Gap { field, lookup, cause: :failed(reason) })
+          some(:failed(reason)) =>
+            gaps.push(Gap { field, lookup, cause: :failed(Frozen.of(reason)) })
           some(:missing) => if want == :present {
             problems.push(Problem { field, message: "missing", key: lookup.key })
           }
