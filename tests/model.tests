@@ -1,7 +1,7 @@
 // Compares the package with a plain model, on generated rules, records and answers. The model takes
 // one record at a time, keeps no state, and calls nothing of the package's.
 import deferred {
-  Answer, Batch, Finding, Found, Gap, Known, Lookup, Need, Problem, Rules, Stage, Verdict,
+  Answer, Batch, Finding, Found, Gap, Known, Lookup, Need, Problem, Request, Rules, Stage, Verdict,
 }
 import sim
 
@@ -264,6 +264,20 @@ test "so does a chain in which one key is enough, in every world of two keys" {
   compare(any_present_chain, rows, [accounts, regions], 2, each(false, true))
 }
 
+// Gives the world's reply to any one of the open questions, and notes it in heard.
+fn answer_one(
+  edit batch: Batch<List<Word>, Source, Word>,
+  edit open: List<Lookup<Source>>,
+  world: World,
+  edit heard: World,
+) {
+  lookup = open.remove(Sim.below(open.size))
+  word = Word.from_name(lookup.key) else panic("every key is a Word")
+  reply = world[Int(lookup.kind)][Int(word)]
+  heard[Int(lookup.kind)][Int(word)] = reply
+  if answer_for(reply) is some(answer) { batch.answer(lookup.kind, lookup.key, answer) }
+}
+
 // Gives some of the world's answers with rounds between them, and then finishes at once.
 fn compare_cut_short(steps: [Step], rows: [List<Word>], world: World, answer_count: Int) {
   stages = plan(steps)
@@ -275,11 +289,7 @@ fn compare_cut_short(steps: [Step], rows: [List<Word>], world: World, answer_cou
     }
 
     if open.is_empty() { break }
-    lookup = open.remove(Sim.below(open.size))
-    word = Word.from_name(lookup.key) else panic("every key is a Word")
-    reply = world[Int(lookup.kind)][Int(word)]
-    heard[Int(lookup.kind)][Int(word)] = reply
-    if answer_for(reply) is some(answer) { batch.answer(lookup.kind, lookup.key, answer) }
+    answer_one(edit batch, edit open, world, edit heard)
   }
 
   var needed = Set<Lookup<Source>>()
@@ -406,4 +416,58 @@ test "a series of batches asks, concludes and hands on just what the model does"
     expect handed_on.answers == known_from(notes).answers
     known = handed_on
   }
+}
+
+// Returns what a round has to ask, given the answers so far, and adds that to asked. Kinds and keys
+// are in the order that they're first needed, by record and then by stage.
+fn model_round(
+  stages: [(Job, List<Int>)],
+  rows: Rows,
+  heard: World,
+  limit: SmallLimit,
+  edit asked: Set<Lookup<Source>>,
+) -> List<Request<Source>> {
+  var needed = Set<Lookup<Source>>()
+  for row in rows { _ = model(stages, row, heard, edit needed) }
+  fresh = needed.keys().filter(lookup => not asked.has(lookup))
+  asked.extend(fresh)
+
+  var requests = List<Request<Source>>()
+  for kind, group in fresh.group_by(lookup => lookup.kind) {
+    for chunk in group.chunks(limit) {
+      requests.push(Request { kind, keys: chunk.map(lookup => lookup.key) })
+    }
+  }
+
+  requests
+}
+
+// How many of the open questions are answered after each call of next_round.
+type FewAnswers = Int where 0 <= it <= 2
+type Pace = [FewAnswers; 16]
+
+test "each round has just the model's requests, in order, whenever it's asked for" (
+  steps: Steps,
+  rows: Rows,
+  world: World,
+  limit: SmallLimit,
+  pace: Pace,
+) {
+  stages = plan(each(steps[..], long_chain[..], any_present_chain[..]))
+  records: List<List<Word>> = rows.map(row => row)
+  var batch = Batch.new(declare(stages, limit), records)
+  var asked = Set<Lookup<Source>>(), open = List<Lookup<Source>>(), heard: World = [[:silent; 3]; 2]
+  for answer_count in pace {
+    requests = model_round(stages, rows, heard, limit, edit asked)
+    expect (batch.next_round() else []) == requests
+    for request in requests {
+      open.append(request.keys.map(key => Lookup { kind: request.kind, key }))
+    }
+
+    for _ in 0..min(answer_count, open.size) {
+      answer_one(edit batch, edit open, world, edit heard)
+    }
+  }
+
+  expect batch.finish() == rows.map(row => model(stages, row, heard, edit asked))
 }
