@@ -106,7 +106,7 @@ Under every need, a stage passes only once all of its lookups are completed. So 
 |-|-|
 | `Batch.new(rules, records)` | Starts a batch, and runs the local checks. The rules can be used again for another. |
 | `Batch.with_known(rules, records, known, now)` | Starts one with known answers, and its time. `Batch.new` has none, and the time 0. |
-| `next_round()` | Returns the requests that are needed next, or none if there's nothing new to ask. It visits every record, so call it once a round and not after each answer. |
+| `next_round()` | Returns the requests that are needed next, or none if there's nothing new to ask. Call it once a round, or after each reply to start later lookups sooner. In all, that takes at most a few times as long. |
 | `answer(kind, key, answer)` | Answers one key with `:found(fact)`, `:missing` or `:failed(reason)`. |
 | `answer_exhaustively(request, found)` | Answers a request with a Map of all that exists. **Keys that it leaves out are missing,** so never pass a reply that may have been cut short, or one from a source that respells keys. |
 | `answer_failed(request, reason)` | Fails each of a request's keys that has no answer yet. |

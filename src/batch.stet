@@ -1,4 +1,5 @@
 // Takes a list of records through the rules, a round of lookups at a time.
+import ./agenda { Agenda }
 import ./known { Known }
 import ./ledger { Answer, AnswerError, KeptAnswer, Ledger, Lookup }
 import ./memory { Memory }
@@ -12,6 +13,7 @@ pub unique type Batch<Record: Owned, Kind: Key + Copy + Owned, Fact: Owned> {
   rules: Rules<Record, Kind, Fact>,
   records: List<Progress<Record, Kind, Fact>>,
   ledger: Ledger<Kind, Fact>,
+  agenda: Agenda<Kind>,
 }
   claim every progress in @records { progress.is_sound(@rules, @ledger) }
   claim every progress in @records { progress.has_asked_all(@ledger, []) }
@@ -81,12 +83,13 @@ pub fn Batch.with_known(
     started.push(Progress.new(record, rules, ledger))
   }
 
-  Batch { rules, records: started, ledger }
+  agenda = Agenda.new(started)
+  Batch { rules, records: started, ledger, agenda }
 }
 
 // Runs everything that the answers so far allow, and returns the lookups that are needed next, or
-// none if there's nothing new to ask. It visits every record, so answer as much of a round as you
-// can before you call it again.
+// none if there's nothing new to ask. You may call it after each reply, to start later lookups
+// sooner.
 pub fn Batch.next_round(edit self) -> List<Request<Kind>>? {
   // A question is returned only by the call that first enters it in the ledger, and only once.
   claim every lookup: Lookup<Kind> {
@@ -114,7 +117,7 @@ pub fn Batch.next_round(edit self) -> List<Request<Kind>>? {
   // A round that asks anything has run a stage, so a batch can't go on for ever.
   claim if result is not none { 0 <= stages_left(@records) < stages_left(old @records) }
 
-  needed = advance_all(edit @records, @rules, @ledger)
+  needed = @agenda.advance(edit @records, @rules, @ledger)
   fresh = @ledger.ask(needed)
   prove if not fresh.is_empty() { needed.has(fresh[0]) }
   proof all_stay_sound(@records, @rules, old @ledger, @ledger)
@@ -146,6 +149,7 @@ fn Batch.record(edit self, lookup: Lookup<Kind>, take answer: KeptAnswer<Fact>) 
   }
 
   @ledger.record(lookup, answer)
+  @agenda.wake(lookup)
   proof all_stay_sound(@records, @rules, old @ledger, @ledger)
 }
 
@@ -243,7 +247,7 @@ pub fn Batch.finish(take self) -> List<Verdict<Kind>> {
     every verdict in result { not verdict.awaits_answer() }
   }
 
-  Batch { rules, records, ledger } = take self
+  Batch { rules, records, ledger, .. } = take self
   var concluded = take records
   verdicts = conclude(edit concluded, rules, ledger)
   prove every at, verdict in verdicts {
@@ -278,7 +282,7 @@ pub fn Batch.finish_with_known(take self) -> (List<(Record, Verdict<Kind>)>, Kno
         and (old @ledger).answer_to(lookup) is some(:found(_) | :missing))
   }
 
-  Batch { rules, records, ledger } = take self
+  Batch { rules, records, ledger, .. } = take self
   var concluded = take records
   verdicts = conclude(edit concluded, rules, ledger)
   prove every at, verdict in verdicts {
@@ -306,38 +310,8 @@ fn conclude<Record: Owned, Kind: Key + Copy + Owned, Fact: Owned>(
     if progress.is_advanced(rules.stages.size, rules, ledger) { identical(records[at], progress) }
   }
 
-  _ = advance_all(edit records, rules, ledger)
+  for edit progress in records { progress.advance(rules, ledger) }
   records.map(progress => progress.verdict(rules, ledger))
-}
-
-// Returns the lookups of the stages that ran. They may repeat, or have been asked before. It isn't
-// a method, since a Batch never holds a lookup that hasn't been asked.
-fn advance_all<Record: Owned, Kind: Key + Copy + Owned, Fact: Owned>(
-  edit records: List<Progress<Record, Kind, Fact>>,
-  rules: Rules<Record, Kind, Fact>,
-  ledger: Ledger<Kind, Fact>,
-) -> List<Lookup<Kind>> {
-  proved require every progress in records { progress.is_sound(rules, ledger) }
-
-  claim has_same_records(records, old records)
-  claim every progress in records {
-    progress.is_sound(rules, ledger) and progress.is_advanced(rules.stages.size, rules, ledger)
-  }
-
-  claim every lookup in result { has_reason_to_ask(records, lookup, rules) }
-  claim every at, progress in records {
-    if (old records)[at].has_asked_all(ledger, []) { progress.has_asked_all(ledger, result) }
-  }
-
-  claim stages_left(records) <= stages_left(old records)
-  claim result.is_empty() or stages_left(records) < stages_left(old records)
-  claim every at, progress in old records {
-    if progress.is_advanced(rules.stages.size, rules, ledger) { identical(records[at], progress) }
-  }
-
-  var needed = List<Lookup<Kind>>()
-  for edit progress in records { progress.advance(rules, ledger, edit needed) }
-  needed
 }
 
 spec fn stages_left<Record: Owned, Kind: Key + Copy + Owned, Fact: Owned>(

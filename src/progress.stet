@@ -1,5 +1,5 @@
 // How far one record has got through the rules.
-part progress_terms, progress_findings, progress_lemmas
+part progress_cursor, progress_terms, progress_findings, progress_lemmas
 
 import ./ledger { Ledger, Lookup }
 import ./rules { Found, Need, Rule, Rules }
@@ -8,7 +8,7 @@ import ./verdict { Gap, Problem, Verdict, judge }
 // What a stage's function returned. Whether a lookup passed isn't kept here, but is read from the
 // ledger, so an answer takes effect for every record whenever it arrives.
 internal type Outcome<Kind: Key + Copy + Owned> =
-  | not_run
+  | not_run(Cursor)
   | checked(List<Problem>)
   | needs(List<Lookup<Kind>>)
   | withheld  // A lookup that will never run, since a field that it reads failed a local check.
@@ -27,8 +27,9 @@ internal fn Progress.new(
 ) -> Progress<Record, Kind, Fact> {
   claim identical(result.record, old record) and result.is_sound(rules, ledger)
   claim every outcome in result.outcomes { outcome is not :needs(_) }
+  claim result.has_true_cursors(rules, ledger)
 
-  outcomes = List.filled(rules.stages.size, Outcome<Kind>.not_run)
+  outcomes = List.filled(rules.stages.size, Outcome<Kind>.not_run(Cursor {}))
   var progress = Progress<Record, Kind, Fact> { record, outcomes }
   wrong_fields = progress.run_local_checks(rules, ledger)
   for index, rule in rules.stages {
@@ -49,7 +50,7 @@ fn Progress.run_local_checks(
   ledger: Ledger<Kind, Fact>,
 ) -> Set<Text> {
   proved require @outcomes.size == rules.stages.size
-  proved require every outcome in @outcomes { outcome is :not_run }
+  proved require every outcome in @outcomes { outcome == :not_run(Cursor {}) }
 
   claim identical(@record, old @record) and @outcomes.size == rules.stages.size
   claim every index, rule in rules.stages {
@@ -67,7 +68,7 @@ fn Progress.run_local_checks(
       is_local_outcome_of(rules.stages[done], @record, rules, @outcomes[done])
     }
 
-    invariant every later in index..rules.stages.size { @outcomes[later] is :not_run }
+    invariant every later in index..rules.stages.size { @outcomes[later] == :not_run(Cursor {}) }
     invariant every field: Text {
       wrong_fields.has(field) == any done in 0..index {
         rules.stages[done].field == field and fails_locally(@record, rules.stages[done], rules)
@@ -88,45 +89,41 @@ fn Progress.run_local_checks(
   wrong_fields
 }
 
-// Runs each stage that has become ready, and adds its lookups to needed. One pass is enough, since
-// a stage only follows earlier ones.
+// Runs each stage that has become ready. One pass is enough, since a stage only follows earlier
+// ones.
 internal fn Progress.advance(
   edit self,
   rules: Rules<Record, Kind, Fact>,
   ledger: Ledger<Kind, Fact>,
-  edit needed: List<Lookup<Kind>>,
 ) {
   proved require @is_sound(rules, ledger)
 
   claim @is_sound(rules, ledger) and identical(@record, old @record)
   claim @is_advanced(rules.stages.size, rules, ledger)
-  claim every lookup in needed {
-    (old needed).has(lookup) or @has_reason_to_ask(lookup, rules)
-  }
-
-  claim every lookup in old needed { needed.has(lookup) }
-  claim if (old self).has_asked_all(ledger, []) { @has_asked_all(ledger, needed) }
-  claim @stages_left() < (old self).stages_left()
-    or (identical(self, old self) and needed == old needed)
   claim if (old self).is_advanced(rules.stages.size, rules, ledger) { identical(self, old self) }
 
   for index, rule in rules.stages {
-    if @outcomes[index] is :not_run and @is_ready(rule, rules, ledger) {
-      outcome = @run(rule, rules, ledger)
-      if outcome is :needs(lookups) { needed.extend(lookups) }
-      spec before = self
-      @outcomes[index] = outcome
-      proof runs_soundly(before, self, index, rules, ledger)
-
-      // A lookup that reads a field which failed a local check was withheld, so it isn't this one.
-      prove if @outcomes[index] is :needs(_) { may_look_up(@record, rule, rules) }
-
-      // No stage runs twice, so the earlier lookups keep their reasons.
-      prove every lookup: Lookup<Kind> {
-        if before.has_reason_to_ask(lookup, rules) { @has_reason_to_ask(lookup, rules) }
-      }
+    if @outcomes[index] is :not_run(_) and @is_ready(rule, rules, ledger) {
+      @run_stage(index, rules, ledger)
     }
   }
+}
+
+fn Progress.run_stage(
+  edit self,
+  index: Size,
+  rules: Rules<Record, Kind, Fact>,
+  ledger: Ledger<Kind, Fact>,
+) {
+  proved require @is_sound(rules, ledger) and @can_run(index, rules, ledger)
+
+  claim @is_sound(rules, ledger) and @differs_only_at(index, old self) and has_run(@outcomes[index])
+
+  // A lookup that reads a field which failed a local check was withheld, so it isn't this one.
+  claim if @outcomes[index] is :needs(_) { may_look_up(@record, rules.stages[index], rules) }
+
+  @outcomes[index] = @run(rules.stages[index], rules, ledger)
+  proof runs_soundly(old self, self, index, rules, ledger)
 }
 
 fn Progress.is_ready(

@@ -64,7 +64,7 @@ proof fn runs_soundly<Record: Owned, Kind: Key + Copy + Owned, Fact: Owned>(
 ) {
   require before.is_sound(rules, ledger),
     0 <= ran < rules.stages.size,
-    before.outcomes[ran] is :not_run
+    before.outcomes[ran] is :not_run(_)
   require identical(after.record, before.record), after.outcomes.size == before.outcomes.size
   require every index, outcome in before.outcomes {
     index == ran or identical(after.outcomes[index], outcome)
@@ -77,6 +77,31 @@ proof fn runs_soundly<Record: Owned, Kind: Key + Copy + Owned, Fact: Owned>(
     before.facts_of(rules.stages[ran].after, rules, ledger),
     after.outcomes[ran],
   )
+
+  claim after.is_sound(rules, ledger)
+
+  prove every index, rule in rules.stages {
+    if has_run(after.outcomes[index]) {
+      identical(
+        before.facts_of(rule.after, rules, ledger),
+        after.facts_of(rule.after, rules, ledger),
+      )
+    }
+  } by {
+    same_facts(rule.after, rules, before, ledger, after, ledger)
+  }
+}
+
+// Nor does moving a stage's cursor.
+proof fn waits_soundly<Record: Owned, Kind: Key + Copy + Owned, Fact: Owned>(
+  before: Progress<Record, Kind, Fact>,
+  after: Progress<Record, Kind, Fact>,
+  moved: Int,
+  rules: Rules<Record, Kind, Fact>,
+  ledger: Ledger<Kind, Fact>,
+) {
+  require before.is_sound(rules, ledger), after.differs_only_at(moved, before)
+  require after.outcomes.get(moved) is some(:not_run(_))
 
   claim after.is_sound(rules, ledger)
 

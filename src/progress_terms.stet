@@ -94,7 +94,7 @@ spec fn is_pass<Record: Owned, Kind: Key + Copy + Owned, Fact: Owned>(
   ledger: Ledger<Kind, Fact>,
 ) -> Bool {
   match outcome {
-    :not_run | :withheld => false
+    :not_run(_) | :withheld => false
     :checked(problems) => problems.is_empty()
     :needs(lookups) => rule.work is :lookup(_, _, need)
       and (every lookup in lookups { is_met(need, lookup, ledger) })
@@ -154,7 +154,7 @@ spec fn is_local_outcome_of<Record: Owned, Kind: Key + Copy + Owned, Fact: Owned
       and every earlier in rule.after { passes_locally(record, earlier, rules) } {
     is_outcome_of(rule, record, [], outcome)
   } else {
-    outcome is :not_run
+    outcome == :not_run(Cursor {})
   }
 }
 
@@ -239,7 +239,7 @@ internal spec fn Progress.is_advanced(
   ledger: Ledger<Kind, Fact>,
 ) -> Bool {
   @outcomes.size == rules.stages.size and every index, rule in rules.stages {
-    if index < count and @outcomes[index] is :not_run {
+    if index < count and @outcomes[index] is :not_run(_) {
       any earlier in rule.after { not @passed(earlier, rules, ledger) }
     }
   }
@@ -261,7 +261,7 @@ internal spec fn Progress.has_asked_all(
 }
 
 internal spec fn Progress.stages_left(self) -> Int {
-  @outcomes.count(outcome => outcome is :not_run)
+  @outcomes.count(outcome => outcome is :not_run(_))
 }
 
 spec fn is_disproved<Kind: Key + Copy + Owned, Fact: Owned>(
@@ -279,7 +279,7 @@ spec fn is_failure<Record: Owned, Kind: Key + Copy + Owned, Fact: Owned>(
   ledger: Ledger<Kind, Fact>,
 ) -> Bool {
   match outcome {
-    :not_run | :withheld => false
+    :not_run(_) | :withheld => false
     :checked(problems) => not problems.is_empty()
     :needs(lookups) => rule.work is :lookup(_, _, need)
       and if need is :any_present(_) {
@@ -297,7 +297,7 @@ spec fn is_evidence_of<Record: Owned, Kind: Key + Copy + Owned, Fact: Owned>(
   ledger: Ledger<Kind, Fact>,
 ) -> Bool {
   match outcome {
-    :not_run | :withheld => false
+    :not_run(_) | :withheld => false
     :checked(problems) => problems.has(problem)
     :needs(lookups) => rule.work is :lookup(_, _, need)
       and if need is :any_present(_) {

@@ -99,7 +99,14 @@ fn Shape.time(self, order: Order, is_eager: Bool) -> Int {
   cpu_ms() - start
 }
 
-fn compare(name: Str, once: Int, eager: Int) {
+// Takes the best of three runs each way, since a busy machine can double the time of one.
+fn compare<E>(name: Str, time: fn(Bool) -> Int fails E) {
+  var once = Int.max_value(), eager = Int.max_value()
+  for _ in 0..3 {
+    once = min(once, time(false))
+    eager = min(eager, time(true))
+  }
+
   Console.print("{name}: {once} ms asking once a round, and {eager} ms asking after each reply")
   if eager > 4 * once { panic("{name}: asking after each reply took too long") }
 }
@@ -107,10 +114,9 @@ fn compare(name: Str, once: Int, eager: Int) {
 fn main() {
   for shape in Shape.all {
     for order in Order.all {
-      once = shape.time(order, is_eager: false)
-      compare("{shape}, {order} first", once, shape.time(order, is_eager: true))
+      compare("{shape}, {order} first", is_eager => shape.time(order, is_eager))
     }
   }
 
-  compare("accounts", time_accounts(is_eager: false), time_accounts(is_eager: true))
+  compare("accounts", time_accounts)
 }
