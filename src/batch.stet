@@ -1,5 +1,5 @@
 // Takes a list of records through the rules, a round of lookups at a time.
-import ./agenda { Agenda }
+import ./agenda { Agenda, has_reason_to_ask, has_same_records, stages_left, stays_complete }
 import ./known { Known }
 import ./ledger { Answer, AnswerError, KeptAnswer, Ledger, Lookup }
 import ./memory { Memory }
@@ -17,6 +17,7 @@ pub unique type Batch<Record: Owned, Kind: Key + Copy + Owned, Fact: Owned> {
 }
   claim every progress in @records { progress.is_sound(@rules, @ledger) }
   claim every progress in @records { progress.has_asked_all(@ledger, []) }
+  claim @agenda.is_complete(@records, @rules, @ledger)
   claim every method { @ledger.continues(old @ledger) }
   claim every method { stages_left(@records) <= stages_left(old @records) }
 
@@ -79,6 +80,7 @@ pub fn Batch.with_known(
   var started = List<Progress<Record, Kind, Fact>>()
   for record in take records {
     invariant every progress in started { progress.is_sound(rules, ledger) }
+    invariant every progress in started { progress.has_true_cursors(rules, ledger) }
 
     started.push(Progress.new(record, rules, ledger))
   }
@@ -121,6 +123,7 @@ pub fn Batch.next_round(edit self) -> List<Request<Kind>>? {
   fresh = @ledger.ask(needed)
   prove if not fresh.is_empty() { needed.has(fresh[0]) }
   proof all_stay_sound(@records, @rules, old @ledger, @ledger)
+  proof stays_complete(@records, @rules, @agenda, old @ledger, @agenda, @ledger)
   if fresh.is_empty() { none } else { pack(fresh, @rules.limits) }
 }
 
@@ -150,6 +153,7 @@ fn Batch.record(edit self, lookup: Lookup<Kind>, take answer: KeptAnswer<Fact>) 
 
   @ledger.record(lookup, answer)
   @agenda.wake(lookup)
+  proof stays_complete(@records, @rules, old @agenda, old @ledger, @agenda, @ledger)
   proof all_stay_sound(@records, @rules, old @ledger, @ledger)
 }
 
@@ -274,6 +278,7 @@ pub fn Batch.finish_with_known(take self) -> (List<(Record, Verdict<Kind>)>, Kno
   }
 
   claim every lookup: Lookup<Kind> { (old @ledger).hands_on(lookup, result.1) }
+  claim result.1.loan == (old @ledger).memory.known.loan
 
   // Whatever is new among the known answers was asked and completed in this batch.
   claim every lookup, held in result.1.answers {
@@ -312,28 +317,6 @@ fn conclude<Record: Owned, Kind: Key + Copy + Owned, Fact: Owned>(
 
   for edit progress in records { progress.advance(rules, ledger) }
   records.map(progress => progress.verdict(rules, ledger))
-}
-
-spec fn stages_left<Record: Owned, Kind: Key + Copy + Owned, Fact: Owned>(
-  records: [Progress<Record, Kind, Fact>],
-) -> Int {
-  records.sum(progress => progress.stages_left())
-}
-
-spec fn has_same_records<Record: Owned, Kind: Key + Copy + Owned, Fact: Owned>(
-  now: [Progress<Record, Kind, Fact>],
-  before: [Progress<Record, Kind, Fact>],
-) -> Bool {
-  now.size == before.size
-    and every at, progress in now { identical(progress.record, before[at].record) }
-}
-
-spec fn has_reason_to_ask<Record: Owned, Kind: Key + Copy + Owned, Fact: Owned>(
-  records: [Progress<Record, Kind, Fact>],
-  lookup: Lookup<Kind>,
-  rules: Rules<Record, Kind, Fact>,
-) -> Bool {
-  any progress in records { progress.has_reason_to_ask(lookup, rules) }
 }
 
 spec fn Batch.is_settled(self) -> Bool {

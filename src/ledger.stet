@@ -126,6 +126,7 @@ internal fn Ledger.record(edit self, lookup: Lookup<Kind>, take answer: KeptAnsw
 // Returns the known answers that came in, with each found or missing that was given since.
 internal fn Ledger.into_known(take self) -> Known<Kind, Fact> {
   claim every lookup: Lookup<Kind> { (old self).hands_on(lookup, result) }
+  claim result.loan == old @memory.known.loan
 
   Ledger { entries, memory } = take self
   Memory { known: came_in, now, .. } = take memory

@@ -39,6 +39,21 @@ internal fn Progress.visit(
   claim if result is :no_more { @is_over(index, rules, ledger) }
   claim if result is :on_answer(lookup) { @awaited_by(index, rules, ledger) == lookup }
 
+  // The other stages still wait for what they did, and no earlier one has become ready.
+  claim every other: Int {
+    if (old self).is_over(other, rules, ledger) { @is_over(other, rules, ledger) }
+  }
+
+  claim every other: Int {
+    if other != index and (old self).awaited_by(other, rules, ledger) is some(lookup) {
+      @awaited_by(other, rules, ledger) == lookup
+    }
+  }
+
+  claim every other in 0..index {
+    if @can_run(other, rules, ledger) { (old self).can_run(other, rules, ledger) }
+  }
+
   :not_run(start) = @outcomes[index] else return :no_more
   rule = rules.stages[index]
   cursor = @move_on(start, rule, rules, ledger)
@@ -60,7 +75,7 @@ internal fn Progress.visit(
     :needs(lookups)
       if lookups.get(cursor.keys) is some(lookup) and ledger.answer_to(lookup) is none =>
         :on_answer(lookup)
-    :not_run(_) => :next_round
+    :not_run(_) => :next_round  // This only happens if stages are visited out of order.
     else => :no_more
   }
 }

@@ -13,7 +13,7 @@ proof fn same_facts<Record: Owned, Kind: Key + Copy + Owned, Fact: Owned>(
   require first.outcomes.size == second.outcomes.size
   require every index in stages {
     index < first.outcomes.size
-      and identical(first.outcomes[index], second.outcomes[index])
+      and is_same_outcome(first.outcomes[index], second.outcomes[index])
       and has_same_answers(first.outcomes[index], first_ledger, second_ledger)
   }
 
@@ -51,6 +51,28 @@ internal proof fn stays_sound<Record: Owned, Kind: Key + Copy + Owned, Fact: Own
     }
   } by {
     same_facts(rule.after, rules, progress, before, progress, after)
+  }
+}
+
+// New answers leave the cursors true, and only end the wait of a stage that awaited one of them.
+internal proof fn keeps_waiting<Record: Owned, Kind: Key + Copy + Owned, Fact: Owned>(
+  progress: Progress<Record, Kind, Fact>,
+  rules: Rules<Record, Kind, Fact>,
+  before: Ledger<Kind, Fact>,
+  after: Ledger<Kind, Fact>,
+) {
+  require progress.has_true_cursors(rules, before), after.continues(before)
+
+  claim progress.has_true_cursors(rules, after)
+  claim every index: Int {
+    if progress.is_over(index, rules, before) { progress.is_over(index, rules, after) }
+  }
+
+  claim every index: Int {
+    if progress.awaited_by(index, rules, before) is some(lookup)
+        and after.answer_to(lookup) is none {
+      progress.awaited_by(index, rules, after) == lookup
+    }
   }
 }
 
@@ -202,7 +224,9 @@ proof fn same_outcomes<Record: Owned, Kind: Key + Copy + Owned, Fact: Owned>(
     second.is_advanced(rules.stages.size, rules, second_ledger)
   require every outcome in first.outcomes { has_same_answers(outcome, first_ledger, second_ledger) }
 
-  claim every index in 0..count { identical(first.outcomes[index], second.outcomes[index]) }
+  claim every index in 0..count {
+    is_same_outcome(first.outcomes[index], second.outcomes[index])
+  }
 
   if count > 0 {
     last = count - 1

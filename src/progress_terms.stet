@@ -372,6 +372,14 @@ spec fn Progress.has_stages_before(
     and every earlier in rule.after { earlier < rules.stages.size }
 }
 
+// Cursors are left out, since they depend on when the rounds were asked for.
+spec fn is_same_outcome<Kind: Key + Copy + Owned>(
+  first: Outcome<Kind>,
+  second: Outcome<Kind>,
+) -> Bool {
+  identical(first, second) or (first is :not_run(_) and second is :not_run(_))
+}
+
 spec fn has_same_answers<Kind: Key + Copy + Owned, Fact: Owned>(
   outcome: Outcome<Kind>,
   first: Ledger<Kind, Fact>,

@@ -27,6 +27,7 @@ pub unique type KnownStore<Kind: Key + Copy + Owned, Fact: Owned> {
   loan: Int,
 }
   claim @known is none or @pending.is_empty()
+  claim every method { @loan >= old @loan }
 
 pub fn KnownStore.new(take known: Known<Kind, Fact>) -> KnownStore<Kind, Fact> {
   claim result.known is some(held) and identical(held, old known)
