@@ -78,11 +78,9 @@ internal fn Agenda.advance<Kind: Key + Copy + Owned, Record: Owned, Fact: Owned>
 
   var needed = List<Lookup<Kind>>()
   for at, place in places {
-    invariant has_same_records(records, old records)
     invariant every progress in records { progress.is_sound(rules, ledger) }
     invariant every progress in records { progress.has_true_cursors(rules, ledger) }
     invariant every progress in records { progress.has_asked_all(ledger, needed) }
-    invariant every lookup in needed { has_reason_to_ask(records, lookup, rules) }
     invariant stages_left(records) <= stages_left(old records)
     invariant needed.is_empty() or stages_left(records) < stages_left(old records)
     invariant @is_within(records.size, rules.stages.size)
@@ -93,6 +91,9 @@ internal fn Agenda.advance<Kind: Key + Copy + Owned, Record: Owned, Fact: Owned>
     invariant every other in @due {
       places[..at].has(other) and not records[other.record].can_run(other.stage, rules, ledger)
     }
+
+    // Only lookups that the local checks allow have been collected.
+    invariant every lookup in needed { has_reason_to_ask(records, lookup, rules) }
 
     if @is_behind_due_stage(place, records[place.record], rules) {
       @due.push(place)
@@ -232,7 +233,5 @@ internal proof fn stays_complete<Record: Owned, Kind: Key + Copy + Owned, Fact: 
 
   prove every place: Place {
     if place.record < records.size { after.accounts_for(place, records, rules, ledger_after) }
-  } by {
-    keeps_waiting(records[place.record], rules, ledger_before, ledger_after)
   }
 }
