@@ -62,7 +62,7 @@ invalid: account has to start with AC-
 invalid: account doesn't exist
 unverifiable: no answer about AC-2
 ```
-demo/main.stet goes further, with a check across fields, a reference that mustn't exist, sources that answer a whole request at once, and a retry.
+demo/main.stet goes further, with a check across fields, a reference that mustn't exist or repeat, sources that answer a whole request at once, and a retry.
 
 ## Declaring rules
 `Rules<Record, Kind, Fact>` is generic over what you validate, the names of your sources, and what those hold. A stage runs for a record only once all the stages that it follows have passed.
@@ -212,7 +212,7 @@ Known answers
 - A question that has a usable known answer is never asked. The stages and the verdicts read that answer just as they do one that you gave.
 - `finish_with_known` returns each record in order, with the verdict that `finish` would give. It hands back each found or missing that you gave the batch, with the batch's time, and for every other question just what came in. So using an answer never makes it younger, and a lookup that wasn't completed adds and removes nothing.
 - `add`, `forget` and `drop_before` change just the answers that they should.
-- A KnownStore lends just the answers that it holds, and a second `lend` fails and changes nothing. `take_back` succeeds exactly when there's a loan and the answers have its number.
+- A KnownStore lends just the answers that it holds, and a second `lend` fails and changes nothing. `take_back` succeeds exactly when there's a loan and the answers have its number. A batch leaves that number alone, and a store never uses one twice.
 - After `take_back`, the store holds what came back, with each change that was made during the loan applied in order. After `write_off`, it holds what those changes make of an empty collection. So nothing that you forgot or dropped during the loan is held, unless you then added it again.
 
 Verdicts
@@ -237,6 +237,9 @@ A Stage is compared with the Rules that it's passed to on every call, apart from
 - That a round has the fewest requests, and the order of its kinds and keys.
 - That a batch whose rounds are answered in full takes no more rounds than it has lookup stages.
 - That a batch's cost doesn't grow with the known answers that it doesn't need. test/large.stet times it.
+- That calling `next_round` after each reply takes at most four times as long as once a round. test/eager.stet times it, with many records, keys, fields and stages.
+- That a long reason takes about as much memory as a short one. test/outage.stet measures it.
+- That the demo sets aside just the payments that repeat a reference.
 - Which error a refused call fails with, and the errors' messages.
 
-tests/model.tests compares the package with a plain model, on generated rules, records and answers, including batches that are finished early, and series of batches that hand their answers on. tests/extremes.tests has odd keys and messages, and hundreds of stages.
+tests/model.tests compares the package with a plain model, on generated rules, records and answers, including rounds that are asked for at any time, batches that are finished early, and series of batches that hand their answers on. tests/lending.tests does so for changes made during a loan. tests/extremes.tests has odd keys and messages, and hundreds of stages.
