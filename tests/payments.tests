@@ -7,14 +7,14 @@ pub type Source = accounts | regions | references
 
 pub data Payment { account: Text, reference: Text? = none }
 pub type PaymentBatch = Batch<Payment, Source, Text>
-type Facts = [Found<Source, Text>]
+pub type Facts = [Found<Source, Text>]
 
 fn has_prefix(payment: Payment) -> Text? {
   if payment.account.starts_with("AC-") { none } else { "has to start with AC-" }
 }
 
 fn account_id(payment: Payment, _found: Facts) -> List<Text> { [payment.account] }
-fn owner(_payment: Payment, found: Facts) -> List<Text> { found.map(account => account.fact) }
+pub fn owner(_payment: Payment, found: Facts) -> List<Text> { found.map(account => account.fact) }
 
 fn reference(payment: Payment, _found: Facts) -> List<Text> {
   if payment.reference is some(key) { [key] } else { [] }
