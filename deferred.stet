@@ -11,6 +11,7 @@ import ./src/batch
 import ./src/known
 import ./src/ledger
 import ./src/memory
+import ./src/needs
 import ./src/requests
 import ./src/rules
 import ./src/store
@@ -20,7 +21,7 @@ pub type Rules<Record: Owned, Kind: Key + Copy + Owned, Fact: Owned> =
   rules.Rules<Record, Kind, Fact>
 
 pub type Stage<Kind: Key + Copy + Owned> = rules.Stage<Kind>
-pub type Need = rules.Need
+pub type Need = needs.Need
 pub type Found<Kind: Key + Copy + Owned, Fact: Owned> = rules.Found<Kind, Fact>
 pub type MaxKeys = requests.MaxKeys
 pub type MaxAge = memory.MaxAge

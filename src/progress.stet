@@ -2,8 +2,9 @@
 part progress_cursor, progress_terms, progress_findings, progress_lemmas
 
 import ./ledger { Ledger, Lookup }
-import ./rules { Found, Need, Rule, Rules }
-import ./verdict { Gap, Problem, Verdict, judge }
+import ./needs { Need }
+import ./rules { Found, Rule, Rules }
+import ./verdict { Gap, Problem, Verdict }
 
 // What a stage's function returned. Whether a lookup passed isn't kept here, but is read from the
 // ledger, so an answer takes effect for every record whenever it arrives.
@@ -204,6 +205,31 @@ fn Progress.facts_for(
   found
 }
 
+// Returns none if the stage has passed, and otherwise how many of its keys come before the first
+// obstacle. It doesn't read the keys before start, which are known to meet the need.
+inline fn held_up_at<Record: Owned, Kind: Key + Copy + Owned, Fact: Owned>(
+  rule: Rule<Record, Kind, Fact>,
+  outcome: Outcome<Kind>,
+  ledger: Ledger<Kind, Fact>,
+  start: Size,
+) -> Size? {
+  proved require meets_keys(start, rule, outcome, ledger)
+
+  claim (result is none) == is_pass(rule, outcome, ledger)
+  claim if result is some(keys) {
+    meets_keys(keys, rule, outcome, ledger) and not meets_keys(keys + 1, rule, outcome, ledger)
+  }
+
+  match (outcome, rule.work) {
+    (:checked(problems), _) if problems.is_empty() => none
+    (:needs(lookups), :lookup(_, _, need)) => match try need.next_obstacle(lookups, start, ledger) {
+      :wrong_key(at, _) | :incomplete(at, _) => at
+      :wrong_keys(_) => lookups.size
+    }
+    else => 0
+  }
+}
+
 fn has_passed<Record: Owned, Kind: Key + Copy + Owned, Fact: Owned>(
   rule: Rule<Record, Kind, Fact>,
   outcome: Outcome<Kind>,
@@ -211,22 +237,7 @@ fn has_passed<Record: Owned, Kind: Key + Copy + Owned, Fact: Owned>(
 ) -> Bool {
   claim result == is_pass(rule, outcome, ledger)
 
-  match (outcome, rule.work) {
-    (:checked(problems), _) => problems.is_empty()
-    (:needs(lookups), :lookup(_, _, need)) => {
-      // Even if one key is enough, it waits for them all, or later stages could miss a fact.
-      lookups.all(lookup => judge(need, ledger.answer_to(lookup)) is :met)
-        and not (need is :any_present(_) and are_all_missing(lookups, ledger))
-    }
-    else => false
-  }
-}
-
-fn are_all_missing<Kind: Key + Copy + Owned, Fact: Owned>(
-  lookups: [Lookup<Kind>],
-  ledger: Ledger<Kind, Fact>,
-) -> Bool {
-  lookups.all(lookup => ledger.answer_to(lookup) is some(:missing))
+  held_up_at(rule, outcome, ledger, start: 0) is none
 }
 
 // A stage that hasn't run adds nothing. It's held up by another, whose problem or gap is in the
@@ -282,20 +293,29 @@ fn add_findings<Record: Owned, Kind: Key + Copy + Owned, Fact: Owned>(
 
   if outcome is :checked(found) { problems.extend(found) }
   if outcome is :needs(lookups) and rule.work is :lookup(_, _, need) {
-    for at, lookup in lookups {
+    var start: Size = 0
+    while need.next_obstacle(lookups, start, ledger) is some(obstacle) {
+      invariant start <= lookups.size
       invariant problems
         == old problems
-          + lookups[..at].flat_map(each => problem_with(each, rule.field, need, ledger))
+          + lookups[..start].flat_map(each => problem_with(each, rule.field, need, ledger))
+      invariant gaps
+        == old gaps + lookups[..start].flat_map(each => gap_at(each, rule.field, ledger))
 
-      match judge(need, ledger.answer_to(lookup)) {
-        :met => {}
-        :unmet(message) => problems.push(Problem { field: rule.field, message, key: lookup.key })
-        :unknown(cause) => gaps.push(Gap { field: rule.field, lookup, cause })
+      match obstacle {
+        :wrong_key(at, message) => {
+          problems.push(Problem { field: rule.field, message, key: lookups[at].key })
+          start = at + 1
+        }
+        :incomplete(at, cause) => {
+          gaps.push(Gap { field: rule.field, lookup: lookups[at], cause })
+          start = at + 1
+        }
+        :wrong_keys(message) => {
+          problems.push(Problem { field: rule.field, message })
+          break
+        }
       }
-    }
-
-    if need is :any_present(message) and are_all_missing(lookups, ledger) {
-      problems.push(Problem { field: rule.field, message })
     }
   }
 }

@@ -101,16 +101,8 @@ fn Progress.move_on(
     invariant @has_reached(Cursor { stages, keys }, rule, rules, ledger)
 
     earlier = rule.after[stages]
-    if @outcomes[earlier] is :needs(lookups) and rules.stages[earlier].work is :lookup(_, _, need) {
-      while keys < lookups.size and judge(need, ledger.answer_to(lookups[keys])) is :met {
-        keys += 1
-      }
-
-      if keys < lookups.size or (need is :any_present(_) and are_all_missing(lookups, ledger)) {
-        break
-      }
-    } else if not has_passed(rules.stages[earlier], @outcomes[earlier], ledger) {
-      break
+    if held_up_at(rules.stages[earlier], @outcomes[earlier], ledger, keys) is some(reached) {
+      return Cursor { stages, keys: reached }
     }
 
     stages += 1

@@ -1,6 +1,7 @@
 // The rules that a user declares. They're a list of stages, each of which runs for a record only
 // once the earlier stages that it follows have passed.
 import ./memory { Ages, MaxAge }
+import ./needs { Need }
 import ./requests { Limits, MaxKeys }
 
 // Refers to a stage, so that later ones can follow it. Use it only with the Rules that it came
@@ -17,11 +18,6 @@ data Outline<Kind: Key + Copy + Owned> {
   functions: List<Text>,
   lookup: (Kind, Need)? = none,
 }
-
-// What a lookup has to show for its stage to pass, with the message for when it shows the opposite.
-// `present` and `absent` apply to each key, while `any_present` needs at least one of the stage's
-// keys to exist. Even `either` and `any_present` need every lookup to be completed.
-pub type Need = present(Text) | absent(Text) | either | any_present(Text)
 
 // A fact that an earlier stage found for a record.
 pub data Found<Kind: Key + Copy + Owned, Fact: Owned> {

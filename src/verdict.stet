@@ -1,6 +1,5 @@
-// What a batch concludes about an answer, and about a record.
-import ./ledger { AnswerView, Lookup, Reason }
-import ./rules { Need }
+// What a batch concludes about a record.
+import ./ledger { Lookup, Reason }
 
 // A record with a problem is invalid whatever its gaps would have shown. They're listed because
 // they may hide more problems. Both lists are in the order that the stages were declared.
@@ -30,17 +29,5 @@ internal spec fn Verdict.awaits_answer(self) -> Bool {
   match self {
     :valid => false
     :invalid(_, gaps) | :unverifiable(gaps) => any gap in gaps { gap.cause is :unanswered }
-  }
-}
-
-internal type Judgment = met | unmet(Text) | unknown(Cause)
-
-// Judges one key alone. Whether an `any_present` stage has a key that exists is left to the caller.
-internal fn judge<Fact: Owned>(need: Need, answer: AnswerView<Fact>?) -> Judgment {
-  match answer {
-    none => :unknown(:unanswered)
-    some(:failed(reason)) => :unknown(:failed(reason))
-    some(:found(_)) => if need is :absent(message) { :unmet(message) } else { :met }
-    some(:missing) => if need is :present(message) { :unmet(message) } else { :met }
   }
 }
