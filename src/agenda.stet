@@ -138,6 +138,9 @@ fn Agenda.is_behind_due_stage<Kind: Key + Copy + Owned, Record: Owned, Fact: Own
   }
 
   stage = rules.stages[place.stage].after.last() else return false
+
+  // `advance` refills @due in order, so only this record's stages between the two can have been
+  // pushed since that one. Searching all of @due would make a round quadratic in its records.
   progress.outcomes[stage] is :not_run(_)
     and @due.last_items(place.stage - stage).has(Place { ..place, stage })
 }

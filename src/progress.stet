@@ -1,5 +1,5 @@
 // How far one record has got through the rules.
-part progress_cursor, progress_terms, progress_findings, progress_lemmas
+part progress_cursor, progress_readiness, progress_terms, progress_findings, progress_lemmas
 
 import ./ledger { Ledger, Lookup }
 import ./needs { Need }
@@ -127,24 +127,6 @@ fn Progress.run_stage(
   proof runs_soundly(old self, self, index, rules, ledger)
 }
 
-fn Progress.is_ready(
-  self,
-  rule: Rule<Record, Kind, Fact>,
-  rules: Rules<Record, Kind, Fact>,
-  ledger: Ledger<Kind, Fact>,
-) -> Bool {
-  proved require @has_stages_before(rule, rules)
-
-  claim result == every earlier in rule.after { @passed(earlier, rules, ledger) }
-
-  // The latest stage is the likeliest not to have passed.
-  for _, earlier in reverse rule.after {
-    if not has_passed(rules.stages[earlier], @outcomes[earlier], ledger) { return false }
-  }
-
-  true
-}
-
 fn Progress.run(
   self,
   rule: Rule<Record, Kind, Fact>,
@@ -203,41 +185,6 @@ fn Progress.facts_for(
   }
 
   found
-}
-
-// Returns none if the stage has passed, and otherwise how many of its keys come before the first
-// obstacle. It doesn't read the keys before start, which are known to meet the need.
-inline fn held_up_at<Record: Owned, Kind: Key + Copy + Owned, Fact: Owned>(
-  rule: Rule<Record, Kind, Fact>,
-  outcome: Outcome<Kind>,
-  ledger: Ledger<Kind, Fact>,
-  start: Size,
-) -> Size? {
-  proved require meets_keys(start, rule, outcome, ledger)
-
-  claim (result is none) == is_pass(rule, outcome, ledger)
-  claim if result is some(keys) {
-    meets_keys(keys, rule, outcome, ledger) and not meets_keys(keys + 1, rule, outcome, ledger)
-  }
-
-  match (outcome, rule.work) {
-    (:checked(problems), _) if problems.is_empty() => none
-    (:needs(lookups), :lookup(_, _, need)) => match try need.next_obstacle(lookups, start, ledger) {
-      :wrong_key(at, _) | :incomplete(at, _) => at
-      :wrong_keys(_) => lookups.size
-    }
-    else => 0
-  }
-}
-
-fn has_passed<Record: Owned, Kind: Key + Copy + Owned, Fact: Owned>(
-  rule: Rule<Record, Kind, Fact>,
-  outcome: Outcome<Kind>,
-  ledger: Ledger<Kind, Fact>,
-) -> Bool {
-  claim result == is_pass(rule, outcome, ledger)
-
-  held_up_at(rule, outcome, ledger, start: 0) is none
 }
 
 // A stage that hasn't run adds nothing. It's held up by another, whose problem or gap is in the

@@ -80,38 +80,6 @@ internal fn Progress.visit(
   }
 }
 
-// Moves the cursor past all that has passed since.
-fn Progress.move_on(
-  self,
-  start: Cursor,
-  rule: Rule<Record, Kind, Fact>,
-  rules: Rules<Record, Kind, Fact>,
-  ledger: Ledger<Kind, Fact>,
-) -> Cursor {
-  proved require @has_stages_before(rule, rules) and @has_reached(start, rule, rules, ledger)
-
-  claim @has_reached(result, rule, rules, ledger)
-  claim if rule.after.get(result.stages) is some(earlier) {
-    not @passed(earlier, rules, ledger)
-      and not meets_keys(result.keys + 1, rules.stages[earlier], @outcomes[earlier], ledger)
-  }
-
-  var stages = start.stages, keys = start.keys
-  while stages < rule.after.size {
-    invariant @has_reached(Cursor { stages, keys }, rule, rules, ledger)
-
-    earlier = rule.after[stages]
-    if held_up_at(rules.stages[earlier], @outcomes[earlier], ledger, keys) is some(reached) {
-      return Cursor { stages, keys: reached }
-    }
-
-    stages += 1
-    keys = 0
-  }
-
-  Cursor { stages, keys }
-}
-
 // The first count of the stage's keys meet its need.
 spec fn meets_keys<Record: Owned, Kind: Key + Copy + Owned, Fact: Owned>(
   count: Int,
