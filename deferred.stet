@@ -7,6 +7,7 @@
 
 pub module
 
+import ./src/answers
 import ./src/batch
 import ./src/known
 import ./src/ledger
@@ -32,17 +33,17 @@ pub type Batch<Record: Owned, Kind: Key + Copy + Owned, Fact: Owned> =
 
 pub type Request<Kind: Key + Copy + Owned> = requests.Request<Kind>
 pub type Lookup<Kind: Key + Copy + Owned> = ledger.Lookup<Kind>
-pub type Answer<Fact: Owned> = ledger.Answer<Fact>
+pub type Answer<Fact: Owned> = answers.Answer<Fact>
 pub type AnswerError = ledger.AnswerError
 
 pub type Known<Kind: Key + Copy + Owned, Fact: Owned> = known.Known<Kind, Fact>
 pub type KnownAnswer<Fact: Owned> = known.KnownAnswer<Fact>
-pub type Finding<Fact: Owned> = known.Finding<Fact>
+pub type Finding<Fact: Owned> = answers.Finding<Fact>
 pub type KnownStore<Kind: Key + Copy + Owned, Fact: Owned> = store.KnownStore<Kind, Fact>
 pub type LoanError = store.LoanError
 
 pub type Verdict<Kind: Key + Copy + Owned> = verdict.Verdict<Kind>
 pub type Problem = verdict.Problem
 pub type Gap<Kind: Key + Copy + Owned> = verdict.Gap<Kind>
-pub type Cause = verdict.Cause
-pub type Reason = ledger.Reason
+pub type Cause = answers.Cause
+pub type Reason = answers.Reason

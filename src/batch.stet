@@ -1,7 +1,8 @@
 // Takes a list of records through the rules, a round of lookups at a time.
 import ./agenda { Agenda, has_reason_to_ask, has_same_records, stages_left, stays_complete }
+import ./answers { Answer, Finding, Status }
 import ./known { Known }
-import ./ledger { Answer, AnswerError, KeptAnswer, Ledger, Lookup }
+import ./ledger { AnswerError, Ledger, Lookup }
 import ./memory { Memory }
 import ./progress { Progress, awaits_nothing, is_verdict_for, stays_sound }
 import ./requests { Request, pack, times_requested }
@@ -130,6 +131,7 @@ pub fn Batch.next_round(edit self) -> List<Request<Kind>>? {
 // Answers one key of a request, from this round or an earlier one.
 pub fn Batch.answer(edit self, kind: Kind, key: Str, take answer: Answer<Fact>) fails AnswerError {
   claim succeeds == (old @ledger).is_open(Lookup { kind, key })
+  claim if fails { identical(@ledger, old @ledger) }
   claim every lookup: Lookup<Kind> {
     if succeeds and lookup.kind == kind and lookup.key == key {
       @ledger.has_answer(lookup, old answer)
@@ -138,20 +140,11 @@ pub fn Batch.answer(edit self, kind: Kind, key: Str, take answer: Answer<Fact>) 
     }
   }
 
-  @record(Lookup { kind, key }, answer.into_kept())
+  @record(Lookup { kind, key }, answer.into_status())
 }
 
-fn Batch.record(edit self, lookup: Lookup<Kind>, take answer: KeptAnswer<Fact>) {
-  claim succeeds == (old @ledger).is_open(lookup)
-  claim every other: Lookup<Kind> {
-    if succeeds and other == lookup {
-      identical(@ledger.answer_to(other), some((old answer).view()))
-    } else {
-      identical(@ledger.answer_to(other), (old @ledger).answer_to(other))
-    }
-  }
-
-  @ledger.record(lookup, answer)
+fn Batch.record(edit self, lookup: Lookup<Kind>, take status: Status<Finding<Fact>>) {
+  @ledger.record(lookup, status)
   @agenda.wake(lookup)
   proof stays_complete(@records, @rules, old @agenda, old @ledger, @agenda, @ledger)
   proof all_stay_sound(@records, @rules, old @ledger, @ledger)
@@ -234,7 +227,7 @@ pub fn Batch.answer_failed(edit self, request: Request<Kind>, reason: Str) fails
 
   shared_reason = Frozen.of(copy reason)
   for lookup in lookups {
-    if @ledger.answer_to(lookup) is none { @record(lookup, :failed(shared_reason)) }
+    if @ledger.is_unanswered(lookup) { @record(lookup, :incomplete(:failed(shared_reason))) }
   }
 }
 

@@ -1,8 +1,6 @@
 // The answers that a caller keeps from one batch to the next.
+import ./answers { Finding }
 import ./ledger { Lookup }
-
-// What a completed lookup showed. It has no case for one that failed, so that can't become known.
-pub type Finding<Fact: Owned> = found(Fact) | missing
 
 // The time is in a unit of the caller's choice.
 pub data KnownAnswer<Fact: Owned> { finding: Finding<Fact>, time: Int }

@@ -1,45 +1,10 @@
 // The questions that a batch has asked, and the answers that have come back or were known already.
-import ./known { Finding, Known }
+import ./answers { Answer, Finding, Status }
+import ./known { Known }
 import ./memory { Memory }
 
 // A question about outside data. Keys are compared byte for byte.
 pub data Lookup<Kind: Key + Copy + Owned> { kind: Kind, key: Text }
-
-// Answer `missing` only if the source said that there's no such thing. A timeout, an error or a
-// refusal is `failed`, with the reason.
-pub type Answer<Fact: Owned> = found(Fact) | missing | failed(Text)
-
-// Why a lookup failed. It may be a whole error page, so every key and gap that has it shares one.
-pub type Reason = Frozen<Text>
-
-// An answer as the ledger keeps it.
-internal type KeptAnswer<Fact: Owned> = found(Fact) | missing | failed(Reason)
-
-internal fn Answer.into_kept(take self) -> KeptAnswer<Fact> {
-  match take self {
-    :found(fact) => :found(fact)
-    :missing => :missing
-    :failed(reason) => :failed(Frozen.of(reason))
-  }
-}
-
-// An answer as the stages see it, which is the same whether it was just given or was known.
-internal type AnswerView<Fact: Owned> = found(read Fact) | missing | failed(read Reason)
-
-internal fn KeptAnswer.view(self) -> AnswerView<Fact> {
-  // The claims about what's recorded are stated through this, so it mustn't alter an answer.
-  claim match self {
-    :found(fact) => result is :found(seen) and identical(seen, fact)
-    :missing => result is :missing
-    :failed(reason) => result is :failed(seen) and seen == reason
-  }
-
-  match self {
-    :found(fact) => :found(fact)
-    :missing => :missing
-    :failed(reason) => :failed(reason)
-  }
-}
 
 // An answer can't be replaced, since later stages may already have relied on it.
 pub type AnswerError = not_asked(Text) | already_answered(Text)
@@ -54,8 +19,8 @@ AnswerError is Shown {
 }
 
 internal type Ledger<Kind: Key + Copy + Owned, Fact: Owned> {
-  // A lookup is added when it's asked, and holds none until it's answered.
-  entries: Map<Lookup<Kind>, KeptAnswer<Fact>?>,
+  // A lookup is added when it's asked, and is `:unanswered` at first.
+  entries: Map<Lookup<Kind>, Status<Finding<Fact>>>,
   // Known answers are read where they are, so those that aren't needed cost nothing.
   internal readonly memory: Memory<Kind, Fact>,
 }
@@ -66,14 +31,24 @@ internal fn Ledger.new(take memory: Memory<Kind, Fact>) -> Ledger<Kind, Fact> {
 
 internal fn Ledger.was_asked(self, lookup: Lookup<Kind>) -> Bool { @entries.has(lookup) }
 
-internal fn Ledger.answer_to(self, lookup: Lookup<Kind>) -> AnswerView<Fact>? {
+// A usable known answer reads just like one that was given. Any other question that wasn't asked
+// is unanswered.
+internal fn Ledger.status_of(self, lookup: Lookup<Kind>) -> Status<read Finding<Fact>> {
   from self
 
-  if @entries.get(lookup) is some(given) { return (try given).view() }
-  match try @memory.recall(lookup) {
-    :found(fact) => :found(fact)
-    :missing => :missing
+  match @entries.get(lookup) {
+    some(:completed(finding)) => :completed(finding)
+    some(:incomplete(cause)) => :incomplete(cause)
+    none => if @memory.recall(lookup) is some(finding) {
+      :completed(finding)
+    } else {
+      :incomplete(:unanswered)
+    }
   }
+}
+
+internal fn Ledger.is_unanswered(self, lookup: Lookup<Kind>) -> Bool {
+  @status_of(lookup) is :incomplete(:unanswered)
 }
 
 // Returns those of the lookups that haven't been asked and have no usable known answer, once each,
@@ -93,7 +68,7 @@ internal fn Ledger.ask(edit self, needed: [Lookup<Kind>]) -> List<Lookup<Kind>> 
   var fresh = List<Lookup<Kind>>()
   for lookup in needed {
     if not @was_asked(lookup) and @memory.recall(lookup) is none {
-      @entries[lookup] = none
+      @entries[lookup] = :incomplete(:unanswered)
       fresh.push(lookup)
     }
   }
@@ -103,24 +78,12 @@ internal fn Ledger.ask(edit self, needed: [Lookup<Kind>]) -> List<Lookup<Kind>> 
 
 internal fn Ledger.expect_open(self, lookup: Lookup<Kind>) {
   if not @was_asked(lookup) { fail AnswerError.not_asked(lookup.key) }
-  if @answer_to(lookup) is not none { fail AnswerError.already_answered(lookup.key) }
+  if not @is_unanswered(lookup) { fail AnswerError.already_answered(lookup.key) }
 }
 
-internal fn Ledger.record(edit self, lookup: Lookup<Kind>, take answer: KeptAnswer<Fact>) {
-  claim succeeds == ((old self).was_asked(lookup) and (old self).answer_to(lookup) is none)
-  claim if succeeds {
-    identical(@answer_to(lookup), some((old answer).view()))
-  } else {
-    identical(self, old self)
-  }
-
-  claim every other: Lookup<Kind> { @was_asked(other) == (old self).was_asked(other) }
-  claim every other: Lookup<Kind> {
-    other == lookup or identical(@answer_to(other), (old self).answer_to(other))
-  }
-
+internal fn Ledger.record(edit self, lookup: Lookup<Kind>, take status: Status<Finding<Fact>>) {
   @expect_open(lookup)
-  @entries[lookup] = some(answer)
+  @entries[lookup] = status
 }
 
 // Returns the known answers that came in, with each found or missing that was given since.
@@ -131,15 +94,21 @@ internal fn Ledger.into_known(take self) -> Known<Kind, Fact> {
   Ledger { entries, memory } = take self
   Memory { known: came_in, now, .. } = take memory
   var known = take came_in
-  for lookup, given in take entries {
-    match take given {
-      some(:found(fact)) => known.add(lookup.kind, lookup.key, :found(fact), now)
-      some(:missing) => known.add(lookup.kind, lookup.key, :missing, now)
-      some(:failed(_)) | none => {}
-    }
+  for lookup, status in take entries {
+    if take status is :completed(finding) { known.add(lookup.kind, lookup.key, finding, now) }
   }
 
   known
+}
+
+// The question's answer as the caller would give it, or none. The claims are stated through this.
+internal spec fn Ledger.answer_to(self, lookup: Lookup<Kind>) -> Answer<Fact>? {
+  match @status_of(lookup) {
+    :completed(:found(fact)) => :found(fact)
+    :completed(:missing) => :missing
+    :incomplete(:failed(reason)) => :failed(reason.value)
+    :incomplete(:unanswered) => none
+  }
 }
 
 // If this batch asked the question and the lookup was completed, known has that answer with the
@@ -169,7 +138,7 @@ internal spec fn Ledger.has_answer(self, lookup: Lookup<Kind>, answer: Answer<Fa
   match answer {
     :found(fact) => @answer_to(lookup) is some(:found(seen)) and identical(seen, fact)
     :missing => @answer_to(lookup) is some(:missing)
-    :failed(reason) => @answer_to(lookup) is some(:failed(seen)) and seen.value == reason
+    :failed(reason) => @answer_to(lookup) is some(:failed(seen)) and seen == reason
   }
 }
 

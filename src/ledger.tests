@@ -14,16 +14,16 @@ fn empty_ledger() -> Ledger<Source, Int> {
 test "a lookup is asked once, whether or not it has been answered" {
   var ledger = empty_ledger()
   expect ledger.ask([ann, bo, ann]) == [ann, bo]
-  ledger.record(ann, each(KeptAnswer<Int>.found(1), :missing, :failed(Frozen.of("timed out"))))
+  ledger.record(ann, each(Answer<Int>.found(1), :missing, :failed("timed out")).into_status())
   expect ledger.ask([ann, bo, ann_region]) == [ann_region]
 }
 
 test "only an open question can be answered" {
   var ledger = empty_ledger()
-  expect ledger.record(ann, :missing) fails :not_asked("ann")
+  expect ledger.record(ann, :completed(:missing)) fails :not_asked("ann")
   _ = ledger.ask([ann])
-  expect ledger.answer_to(ann) is none
-  ledger.record(ann, :found(7))
-  expect ledger.record(ann, :missing) fails :already_answered("ann")
-  expect ledger.answer_to(ann) is some(:found(7))
+  expect ledger.is_unanswered(ann)
+  ledger.record(ann, :completed(:found(7)))
+  expect ledger.record(ann, :completed(:missing)) fails :already_answered("ann")
+  expect ledger.status_of(ann) is :completed(:found(7))
 }

@@ -1,5 +1,6 @@
 // Decides which known answers a batch may use.
-import ./known { Finding, Known }
+import ./answers { Finding }
+import ./known { Known }
 import ./ledger { Lookup }
 
 pub type MaxAge = Int where it >= 0

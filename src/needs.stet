@@ -1,8 +1,8 @@
 // Decides whether a lookup stage's answers meet its need. Rounds and verdicts both ask here, so a
 // new need takes no other code. The proofs have their own account of each need, in `is_pass`,
 // `is_failure` and `problems_of`.
+import ./answers { Cause }
 import ./ledger { Ledger, Lookup }
-import ./verdict { Cause }
 
 // What a lookup has to show for its stage to pass, with the message for when it shows the opposite.
 // `present` and `absent` apply to each key, while `any_present` needs at least one of the stage's
@@ -25,16 +25,15 @@ internal inline fn Need.next_obstacle<Kind: Key + Copy + Owned, Fact: Owned>(
   from self
 
   for at in start..lookups.size {
-    match ledger.answer_to(lookups[at]) {
-      none => return :incomplete(at, :unanswered)
-      some(:failed(reason)) => return :incomplete(at, :failed(reason))
-      some(:found(_)) => if self is :absent(message) { return :wrong_key(at, message) }
-      some(:missing) => if self is :present(message) { return :wrong_key(at, message) }
+    match ledger.status_of(lookups[at]) {
+      :incomplete(cause) => return :incomplete(at, cause)
+      :completed(:found(_)) => if self is :absent(message) { return :wrong_key(at, message) }
+      :completed(:missing) => if self is :present(message) { return :wrong_key(at, message) }
     }
   }
 
   :any_present(message) = self else return none
-  if lookups.all(lookup => ledger.answer_to(lookup) is some(:missing)) {
+  if lookups.all(lookup => ledger.status_of(lookup) is :completed(:missing)) {
     :wrong_keys(message)
   } else {
     none

@@ -177,7 +177,7 @@ fn Progress.facts_for(
           + lookups[..at].flat_map(each => found_for(each, rules.stages[earlier].field, ledger)),
       )
 
-      if ledger.answer_to(lookup) is some(:found(fact)) {
+      if ledger.status_of(lookup) is :completed(:found(fact)) {
         field = rules.stages[earlier].field
         found.push(Found { field, kind: lookup.kind, key: lookup.key, fact })
       }

@@ -72,9 +72,8 @@ internal fn Progress.visit(
   }
 
   match @outcomes[rule.after[cursor.stages]] {
-    :needs(lookups)
-      if lookups.get(cursor.keys) is some(lookup) and ledger.answer_to(lookup) is none =>
-        :on_answer(lookup)
+    :needs(lookups) if lookups.get(cursor.keys) is some(lookup) and ledger.is_unanswered(lookup) =>
+      :on_answer(lookup)
     :not_run(_) => :next_round  // This only happens if stages are visited out of order.
     else => :no_more
   }

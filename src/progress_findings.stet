@@ -91,7 +91,7 @@ spec fn gap_at<Kind: Key + Copy + Owned, Fact: Owned>(
 ) -> [Gap<Kind>] {
   match ledger.answer_to(lookup) {
     none => [Gap { field, lookup, cause: :unanswered }]
-    some(:failed(reason)) => [Gap { field, lookup, cause: :failed(reason) }]
+    some(:failed(reason)) => [Gap { field, lookup, cause: :failed(Frozen.of(reason)) }]
     else => []
   }
 }

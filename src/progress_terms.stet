@@ -60,7 +60,8 @@ spec fn found_for<Kind: Key + Copy + Owned, Fact: Owned>(
   field: Str,
   ledger: Ledger<Kind, Fact>,
 ) -> [Found<Kind, Fact>] {
-  some(:found(fact)) = ledger.answer_to(lookup) else return []
+  // A Found borrows its fact, so this has to be the ledger's own, and not `answer_to`'s copy.
+  :completed(:found(fact)) = ledger.status_of(lookup) else return []
   [Found { field, kind: lookup.kind, key: lookup.key, fact }]
 }
 

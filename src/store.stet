@@ -1,5 +1,6 @@
 // Keeps known answers in a field, where they can be changed even while a batch has them.
-import ./known { Finding, Known, KnownAnswer }
+import ./answers { Finding }
+import ./known { Known, KnownAnswer }
 import ./ledger { Lookup }
 
 pub type LoanError = already_lent | not_lent

@@ -1,5 +1,6 @@
 // What a batch concludes about a record.
-import ./ledger { Lookup, Reason }
+import ./answers { Cause }
+import ./ledger { Lookup }
 
 // A record with a problem is invalid whatever its gaps would have shown. They're listed because
 // they may hide more problems. Both lists are in the order that the stages were declared.
@@ -14,8 +15,6 @@ pub data Problem { field: Text, message: Text, key: Text? = none }
 
 // A lookup that a field needed, and that wasn't completed.
 pub data Gap<Kind: Key + Copy + Owned> { field: Text, lookup: Lookup<Kind>, cause: Cause }
-
-pub type Cause = failed(Reason) | unanswered
 
 internal fn Verdict.of_findings(
   take problems: List<Problem>,
