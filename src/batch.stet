@@ -37,7 +37,8 @@ pub unique type Batch<Record: Owned, Kind: Key + Copy + Owned, Fact: Owned> {
   claim every lookup: Lookup<Kind> {
     if @ledger.memory.has_usable(lookup) {
       not @ledger.was_asked(lookup)
-        and @ledger.answer_is(lookup, @ledger.memory.known.answers[lookup].finding)
+        and @ledger.status_of(lookup) is :completed(finding)
+        and identical(finding, @ledger.memory.known.answers[lookup].finding)
     }
   }
 
@@ -134,7 +135,7 @@ pub fn Batch.answer(edit self, kind: Kind, key: Str, take answer: Answer<Fact>) 
   claim if fails { identical(@ledger, old @ledger) }
   claim every lookup: Lookup<Kind> {
     if succeeds and lookup.kind == kind and lookup.key == key {
-      @ledger.has_answer(lookup, old answer)
+      identical(@ledger.answer_to(lookup), some(old answer))
     } else {
       identical(@ledger.answer_to(lookup), (old @ledger).answer_to(lookup))
     }
@@ -164,7 +165,7 @@ pub fn Batch.answer_exhaustively(edit self, request: Request<Kind>, take found: 
 
   claim every lookup: Lookup<Kind> {
     if succeeds and request.includes(lookup) {
-      @has_answer_from(old found, lookup)
+      identical(@ledger.answer_to(lookup), some(exhaustive_answer(old found, lookup.key)))
     } else {
       identical(@ledger.answer_to(lookup), (old @ledger).answer_to(lookup))
     }
@@ -187,7 +188,7 @@ pub fn Batch.answer_exhaustively(edit self, request: Request<Kind>, take found: 
 
     invariant every lookup: Lookup<Kind> {
       if request.includes(lookup) and not _rest.has(lookup.key) {
-        @has_answer_from(old found, lookup)
+        identical(@ledger.answer_to(lookup), some(exhaustive_answer(old found, lookup.key)))
       } else {
         identical(@ledger.answer_to(lookup), (old @ledger).answer_to(lookup))
       }
@@ -330,12 +331,9 @@ spec fn Batch.has_only_missed(
   }
 }
 
-spec fn Batch.has_answer_from(self, found: Map<Text, Fact>, lookup: Lookup<Kind>) -> Bool {
-  match @ledger.answer_to(lookup) {
-    some(:found(fact)) => found.has(lookup.key) and identical(fact, found[lookup.key])
-    some(:missing) => not found.has(lookup.key)
-    else => false
-  }
+// What a reply that lists all that exists says about a key.
+spec fn exhaustive_answer<Fact: Owned>(found: Map<Text, Fact>, key: Str) -> Answer<Fact> {
+  if found.get(key) is some(fact) { :found(fact) } else { :missing }
 }
 
 proof fn all_stay_sound<Record: Owned, Kind: Key + Copy + Owned, Fact: Owned>(

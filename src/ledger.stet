@@ -114,9 +114,9 @@ internal spec fn Ledger.answer_to(self, lookup: Lookup<Kind>) -> Answer<Fact>? {
 // If this batch asked the question and the lookup was completed, known has that answer with the
 // batch's time. Otherwise it has just what came in, so reusing an answer never makes it younger.
 internal spec fn Ledger.hands_on(self, lookup: Lookup<Kind>, known: Known<Kind, Fact>) -> Bool {
-  if @was_asked(lookup) and @answer_to(lookup) is some(:found(_) | :missing) {
+  if @was_asked(lookup) and @status_of(lookup) is :completed(finding) {
     known.answers.get(lookup) is some(held)
-      and @answer_is(lookup, held.finding)
+      and identical(held.finding, finding)
       and held.time == @memory.now
   } else {
     identical(known.answers.get(lookup), @memory.known.answers.get(lookup))
@@ -125,21 +125,6 @@ internal spec fn Ledger.hands_on(self, lookup: Lookup<Kind>, known: Known<Kind, 
 
 internal spec fn Ledger.is_open(self, lookup: Lookup<Kind>) -> Bool {
   @was_asked(lookup) and @answer_to(lookup) is none
-}
-
-internal spec fn Ledger.answer_is(self, lookup: Lookup<Kind>, finding: Finding<Fact>) -> Bool {
-  match finding {
-    :found(fact) => @answer_to(lookup) is some(:found(seen)) and identical(seen, fact)
-    :missing => @answer_to(lookup) is some(:missing)
-  }
-}
-
-internal spec fn Ledger.has_answer(self, lookup: Lookup<Kind>, answer: Answer<Fact>) -> Bool {
-  match answer {
-    :found(fact) => @answer_to(lookup) is some(:found(seen)) and identical(seen, fact)
-    :missing => @answer_to(lookup) is some(:missing)
-    :failed(reason) => @answer_to(lookup) is some(:failed(seen)) and seen == reason
-  }
 }
 
 internal spec fn Ledger.times_asked_since(
