@@ -1,5 +1,5 @@
 // How far one record has got through the rules.
-part progress_cursor, progress_readiness, progress_terms, progress_findings, progress_lemmas
+part progress_cursor, progress_readiness, progress_terms, progress_terms/verdicts, progress_lemmas
 
 import ./ledger { Ledger, Lookup }
 import ./needs { Need }
@@ -209,17 +209,17 @@ internal fn Progress.verdict(
     invariant problems == @problems_before(index, rules, ledger)
     invariant gaps == @gaps_before(index, rules, ledger)
 
-    add_findings(rule, @outcomes[index], ledger, edit problems, edit gaps)
+    add_problems_and_gaps(rule, @outcomes[index], ledger, edit problems, edit gaps)
   }
 
   prove every problem in problems { @has_evidence_of(problem, rules, ledger) }
   prove (problems.is_empty() and gaps.is_empty())
     == every index in 0..rules.stages.size { @passed(index, rules, ledger) }
 
-  Verdict.of_findings(problems, gaps)
+  Verdict.of(problems, gaps)
 }
 
-fn add_findings<Record: Owned, Kind: Key + Copy + Owned, Fact: Owned>(
+fn add_problems_and_gaps<Record: Owned, Kind: Key + Copy + Owned, Fact: Owned>(
   rule: Rule<Record, Kind, Fact>,
   outcome: Outcome<Kind>,
   ledger: Ledger<Kind, Fact>,

@@ -16,10 +16,7 @@ pub data Problem { field: Text, message: Text, key: Text? = none }
 // A lookup that a field needed, and that wasn't completed.
 pub data Gap<Kind: Key + Copy + Owned> { field: Text, lookup: Lookup<Kind>, cause: Cause }
 
-internal fn Verdict.of_findings(
-  take problems: List<Problem>,
-  take gaps: List<Gap<Kind>>,
-) -> Verdict<Kind> {
+internal fn Verdict.of(take problems: List<Problem>, take gaps: List<Gap<Kind>>) -> Verdict<Kind> {
   if not problems.is_empty() { return :invalid(problems, gaps) }
   if gaps.is_empty() { :valid } else { :unverifiable(gaps) }
 }

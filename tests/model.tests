@@ -135,7 +135,7 @@ fn model(
     if job is :look_up(_, _, _) and reads_any(stages, index, wrong) { continue }
     field = field_name(stages, index)
     known = facts.filter(((at, _)) => follows(stages, index, at)).map(((_, fact)) => fact)
-    findings_before = problems.size + gaps.size
+    reported_before = problems.size + gaps.size
     match job {
       :field(banned) => if banned is some(word) and row.has(word) {
         problems.push(Problem { field, message: "has {word}" })
@@ -166,7 +166,7 @@ fn model(
       }
     }
 
-    if problems.size + gaps.size > findings_before { continue }
+    if problems.size + gaps.size > reported_before { continue }
     if job is :look_up(_, _, :any_present) and not facts.any(((at, _)) => at == index) {
       problems.push(Problem { field, message: "all missing" })
     } else {
