@@ -1,5 +1,6 @@
 // A stage for which one key out of several is enough.
-import deferred { Answer, Batch, Cause, Found, Gap, Known, Lookup, Problem, Request, Rules }
+import deferred { Answer, Batch, Cause, Found, Gap, Known, Lookup, Problem, Rules }
+import ./payments { request }
 
 type Source = staff | departments
 data Invoice { approvers: List<Text>, payee: Text = "U-1" }
@@ -28,7 +29,6 @@ fn invoice_rules() -> Rules<Invoice, Source, Text> {
 }
 
 fn approved_by(take approvers: List<Text>) -> Invoice { Invoice { approvers } }
-fn request(kind: Source, take keys: List<Text>) -> Request<Source> { Request { kind, keys } }
 
 const no_approver = Problem { field: "approvers", message: "has no current approver" }
 

@@ -1,15 +1,15 @@
 // What a batch hands on to the next.
 import deferred { Batch, Found, Known, Rules }
 import ./payments {
-  Payment, Source, ac1_in_eu, account_gap, batch_at, from_accounts, known_of, listed, no_account,
-  payment_rules, request,
+  Payment, Source, Stub, ac1_in_eu, batch_at, failed, from_accounts, known_of, listed, no_account,
+  payment_rules, request, unanswered,
 }
 
 const ac1 = Payment { account: "AC-1" }
 
 test "a retry asks only what failed, and what has no age" {
-  first = Payment { account: "AC-1", reference: "r1" }
-  second = Payment { account: "AC-2", reference: "r2" }
+  first = Payment { account: "AC-1", references: ["r1"] }
+  second = Payment { account: "AC-2", references: ["r2"] }
   var batch = batch_at(1000, [first, second], Known.new())
   expect batch.next_round()
     == [request(:accounts, ["AC-1", "AC-2"]), request(:references, ["r1", "r2"])]
@@ -20,8 +20,7 @@ test "a retry asks only what failed, and what has no age" {
   batch.answer(:regions, "eu", :found("Europe"))
   batch.answer(:regions, "asia", :failed("down"))
   (judged, known) = batch.finish_with_known()
-  expect judged
-    == [(first, :valid), (second, account_gap(:regions, "asia", :failed(Frozen.of("down"))))]
+  expect judged == [(first, :valid), (second, :unverifiable([failed(:regions, "asia", "down")]))]
   expect listed(known) == [
     (:accounts, "AC-1", :found("eu"), 1000),
     (:accounts, "AC-2", :found("asia"), 1000),
@@ -68,16 +67,8 @@ test "a lookup that fails or gets no answer is a gap, and leaves the old answer 
   expect batch.next_round() == [request(:accounts, ["AC-1"])]
   if has_failed { batch.answer(:accounts, "AC-1", :failed("down")) }
   (judged, known) = batch.finish_with_known()
-  expect judged == [
-    (
-      ac1,
-      account_gap(
-        :accounts,
-        "AC-1",
-        if has_failed { :failed(Frozen.of("down")) } else { :unanswered },
-      ),
-    ),
-  ]
+  gap = if has_failed { failed(:accounts, "AC-1", "down") } else { unanswered(:accounts, "AC-1") }
+  expect judged == [(ac1, :unverifiable([gap]))]
   expect listed(known) == ac1_in_eu
 }
 
@@ -87,7 +78,7 @@ test "a new answer replaces the old one, even if that's dated later" {
   expect batch.next_round() == [request(:accounts, ["AC-1"])]
   batch.answer(:accounts, "AC-1", :missing)
   (judged, known) = batch.finish_with_known()
-  expect judged == [(ac1, no_account("AC-1"))]
+  expect judged == [(ac1, :invalid([no_account("AC-1")], []))]
   expect listed(known) == [(:accounts, "AC-1", :missing, now), ac1_in_eu[1]]
 }
 
@@ -99,7 +90,6 @@ test "a batch that's started without known answers has the time 0" {
 }
 
 unique type Voucher { code: Text }
-unique type Stub { cents: Int }
 
 fn voucher_code(voucher: Voucher, _found: [Found<Source, Stub>]) -> List<Text> { [voucher.code] }
 

@@ -1,6 +1,9 @@
 // Keys, messages and numbers of stages that ordinary examples don't have.
 import deferred { Batch, Problem, Verdict }
-import ./bank { BankRules, Facts, Source, Transfer, no_account, paid_by, payer_id, request }
+import ./payments {
+  Facts, Payment, PaymentRules, Source, account_id, account_rules, from_accounts, must_exist,
+  no_account, request,
+}
 
 // Each is one that trimming, folding, normalizing or cutting would confuse with another.
 const lookalikes: List<Text> = [
@@ -21,15 +24,9 @@ const lookalikes: List<Text> = [
   "a".repeat(5001),
 ]
 
-fn account_rules() -> BankRules {
-  var rules = BankRules.new(Int.max_value())
-  _ = rules.look_up(rules.field("payer"), :account, payer_id, :present("no such account"))
-  rules
-}
-
 test "keys that look alike are different questions, and an answer is only for its own" {
-  var batch = Batch.new(account_rules(), lookalikes.map(payer => Transfer { payer }))
-  all = request(:account, lookalikes)
+  var batch = Batch.new(account_rules(), lookalikes.map(account => Payment { account }))
+  all = request(Source.accounts, lookalikes)
   expect batch.next_round() == [all]
 
   known = lookalikes[each(0..lookalikes.size)]
@@ -37,46 +34,46 @@ test "keys that look alike are different questions, and an answer is only for it
     batch.answer_exhaustively(all, Map.of_pairs([(known, "eu")]))
   } else {
     for key in lookalikes {
-      batch.answer(:account, key, if key == known { :found("eu") } else { :missing })
+      batch.answer(:accounts, key, if key == known { :found("eu") } else { :missing })
     }
   }
 
   expect batch.finish() == lookalikes.map(key => {
-    if key == known { Verdict<Source>.valid } else { :invalid([no_account("payer", key)], []) }
+    if key == known { Verdict<Source>.valid } else { :invalid([no_account(key)], []) }
   })
 }
 
-test "any key is asked just as its function returned it" (payer: Text) {
-  var batch = Batch.new(account_rules(), [Transfer { payer }])
-  expect batch.next_round() == [request(:account, [payer])]
+test "any key is asked just as its function returned it" (account: Text) {
+  var batch = Batch.new(account_rules(), [Payment { account }])
+  expect batch.next_round() == [request(:accounts, [account])]
 }
 
-fn objects(_transfer: Transfer, message: Str) -> Text? { message }
-fn objects_to_facts(_transfer: Transfer, _found: Facts, message: Str) -> Text? { message }
+fn objects(_payment: Payment, message: Str) -> Text? { message }
+fn objects_to_facts(_payment: Payment, _found: Facts, message: Str) -> Text? { message }
 
 test "an objection counts whatever its message is, and the message is kept as it is" {
   message = lookalikes[each(0..lookalikes.size)]
-  var rules = BankRules.new(100)
+  var rules = PaymentRules.new(100)
   local = rules.field("local", [objects(_, message)])
   facts = rules.check(rules.field("facts"), objects_to_facts(_, _, message))
-  present = rules.look_up(rules.field("present"), :account, payer_id, :present(message))
-  absent = rules.look_up(rules.field("absent"), :reference, payer_id, :absent(message))
+  present = rules.look_up(rules.field("present"), :accounts, account_id, :present(message))
+  absent = rules.look_up(rules.field("absent"), :references, account_id, :absent(message))
   for stage in [local, facts, present, absent] {
-    _ = rules.look_up(stage, :region, payer_id, :either)
+    _ = rules.look_up(stage, :regions, account_id, :either)
   }
 
-  var batch = Batch.new(rules, paid_by(["ann"]))
-  expect batch.next_round() == [request(:account, ["ann"]), request(:reference, ["ann"])]
-  batch.answer(:account, "ann", :missing)
-  batch.answer(:reference, "ann", :found("yesterday"))
+  var batch = Batch.new(rules, from_accounts(["AC-1"]))
+  expect batch.next_round() == [request(:accounts, ["AC-1"]), request(:references, ["AC-1"])]
+  batch.answer(:accounts, "AC-1", :missing)
+  batch.answer(:references, "AC-1", :found("yesterday"))
   expect batch.next_round() is none
   expect batch.finish() == [
     :invalid(
       [
         Problem { field: "local", message },
         Problem { field: "facts", message },
-        Problem { field: "present", message, key: "ann" },
-        Problem { field: "absent", message, key: "ann" },
+        Problem { field: "present", message, key: "AC-1" },
+        Problem { field: "absent", message, key: "AC-1" },
       ],
       [],
     ),
@@ -85,39 +82,34 @@ test "an objection counts whatever its message is, and the message is kept as it
 
 const many = 300
 
-fn numbered(_transfer: Transfer, _found: Facts, number: Int) -> List<Text> { ["{number}"] }
+fn numbered(_payment: Payment, _found: Facts, number: Int) -> List<Text> { ["{number}"] }
 
 test "hundreds of fields are all looked up in the first round" {
-  var rules = BankRules.new(many)
+  var rules = PaymentRules.new(many)
   for n in 0..many {
-    _ = rules.look_up(
-      rules.field("field {n}"),
-      :account,
-      numbered(_, _, n),
-      :present("no such account"),
-    )
+    _ = rules.look_up(rules.field("field {n}"), :accounts, numbered(_, _, n), must_exist)
   }
 
-  var batch = Batch.new(rules, paid_by(["ann"]))
-  all = request(:account, List.filled_by(many, n => "{n}"))
+  var batch = Batch.new(rules, from_accounts(["AC-1"]))
+  all = request(Source.accounts, List.filled_by(many, n => "{n}"))
   expect batch.next_round() == [all]
   batch.answer_exhaustively(all, Map())
-  expect batch.finish() == [:invalid(List.filled_by(many, n => no_account("field {n}", "{n}")), [])]
+  expect batch.finish() == [:invalid(List.filled_by(many, n => no_account("{n}", "field {n}")), [])]
 }
 
-fn count_facts(_transfer: Transfer, found: Facts) -> List<Text> { ["{found.size}"] }
+fn count_facts(_payment: Payment, found: Facts) -> List<Text> { ["{found.size}"] }
 
 test "a chain of hundreds of lookups takes a round each, and each sees all the earlier facts" {
-  var rules = BankRules.new(100)
-  var last = rules.field("payer")
+  var rules = PaymentRules.new(100)
+  var last = rules.field("account")
   for _ in 0..many {
-    last = rules.look_up(last, :account, count_facts, :present("no such account"))
+    last = rules.look_up(last, :accounts, count_facts, must_exist)
   }
 
-  var batch = Batch.new(rules, paid_by(["ann"]))
+  var batch = Batch.new(rules, from_accounts(["AC-1"]))
   for n in 0..many {
-    expect batch.next_round() == [request(:account, ["{n}"])]
-    batch.answer(:account, "{n}", :found("eu"))
+    expect batch.next_round() == [request(:accounts, ["{n}"])]
+    batch.answer(:accounts, "{n}", :found("eu"))
   }
 
   expect batch.next_round() is none

@@ -1,19 +1,9 @@
 // Keeping known answers in a field, and changing them while a batch has them.
-import deferred {
-  Batch, DuplicateField, Finding, Found, Known, KnownStore, LoanError, Rules, Verdict,
-}
+import deferred { Batch, DuplicateField, Finding, Known, KnownStore, LoanError, Verdict }
 import tasks
 import ./payments {
-  Payment, PaymentBatch, Row, Source, from_accounts, known_of, listed, no_account, request,
-}
-
-fn account_id(payment: Payment, _found: [Found<Source, Text>]) -> List<Text> { [payment.account] }
-
-fn account_rules() -> Rules<Payment, Source, Text> {
-  var rules = Rules<Payment, Source, Text>.new(max_keys: 100)
-  rules.set_max_found_age(:accounts, 600)
-  _ = rules.look_up(rules.field("account"), :accounts, account_id, :present("doesn't exist"))
-  rules
+  PaymentBatch, Row, Source, Stub, account_rules, from_accounts, known_of, listed, no_account,
+  request,
 }
 
 // Keeps its known answers as README.md advises.
@@ -47,7 +37,7 @@ test "an answer that's forgotten while a batch runs is asked again by the next" 
   var second = service.start(["AC-1", "AC-2"], 1020)
   expect second.next_round() == [request(:accounts, ["AC-1"])]
   second.answer(:accounts, "AC-1", :missing)
-  expect service.finish(second) == [no_account("AC-1"), :valid]
+  expect service.finish(second) == [:invalid([no_account("AC-1")], []), :valid]
 }
 
 test "changes apply in order, after the batch's own answers" {
@@ -104,8 +94,6 @@ test "answers that were never lent are refused, and the loan goes on" {
   store.take_back(lent)
   expect listed(try store.known) == []
 }
-
-unique type Stub { cents: Int }
 
 test "a fact that can't be copied can be added during a loan" {
   var store = KnownStore.new(Known<Source, Stub>.new())
@@ -230,5 +218,6 @@ test "closed accounts are invalid afterward, however batches overlap with closin
     if task < 2 { Bank.close("AC-{task + 1}") } else { _ = validate_slowly() }
   })
 
-  expect validate_slowly() == [no_account("AC-1"), no_account("AC-2")]
+  expect validate_slowly()
+    == [:invalid([no_account("AC-1")], []), :invalid([no_account("AC-2")], [])]
 }

@@ -1,8 +1,8 @@
 // Which known answers a batch uses.
 import deferred { Batch, Problem }
 import ./payments {
-  Payment, Row, ac1_in_eu, account_gap, batch_at, from_accounts, known_of, listed, no_account,
-  payment_rules, request,
+  Payment, Row, ac1_in_eu, batch_at, from_accounts, known_of, listed, no_account, payment_rules,
+  request, unanswered,
 }
 
 test "a batch asks nothing while its answers are within their age" {
@@ -14,7 +14,7 @@ test "a batch asks nothing while its answers are within their age" {
 test "an answer that's too old, or dated after the batch, is asked again and never stands in" {
   var batch = batch_at(each(999, 1101), from_accounts(["AC-1"]), known_of(ac1_in_eu))
   expect batch.next_round() == [request(:accounts, ["AC-1"])]
-  expect batch.finish() == [account_gap(:accounts, "AC-1", :unanswered)]
+  expect batch.finish() == [:unverifiable([unanswered(:accounts, "AC-1")])]
 }
 
 const both_missing: List<Row> = [
@@ -23,14 +23,15 @@ const both_missing: List<Row> = [
 ]
 
 test "a missing answer with no age isn't reused, even at its own time" {
-  var batch = batch_at(1000, [Payment { account: "AC-9", reference: "r1" }], known_of(both_missing))
+  var batch =
+    batch_at(1000, [Payment { account: "AC-9", references: ["r1"] }], known_of(both_missing))
   expect batch.next_round() == [request(:references, ["r1"])]
 }
 
 test "missing answers have their own age" {
   var in_time = batch_at(1010, from_accounts(["AC-9"]), known_of(both_missing))
   expect in_time.next_round() is none
-  expect in_time.finish() == [no_account("AC-9")]
+  expect in_time.finish() == [:invalid([no_account("AC-9")], [])]
 
   var too_late = batch_at(1011, from_accounts(["AC-9"]), known_of(both_missing))
   expect too_late.next_round() == [request(:accounts, ["AC-9"])]
@@ -73,7 +74,7 @@ test "known answers count without a round, but don't get past a local check" {
   expect verdicts == [
     :invalid([Problem { field: "account", message: "has to start with AC-" }], []),
     :valid,
-    account_gap(:regions, "asia", :unanswered),
+    :unverifiable([unanswered(:regions, "asia")]),
   ]
 
   (judged, known) = batch_at(1000, payments, known_of(rows)).finish_with_known()

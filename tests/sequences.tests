@@ -1,8 +1,8 @@
 // Whole stories in which the order of the keys, the replies or the changes decides what happens.
-import deferred { Batch, Gap, Known, KnownStore, Lookup, Problem, Rules }
+import deferred { Batch, Known, KnownStore, Problem }
 import ./payments {
-  Facts, Payment, PaymentBatch, Source, account_gap, from_accounts, known_of, listed, no_account,
-  owner, request,
+  Facts, Payment, PaymentBatch, PaymentRules, Source, failed, from_accounts, known_of, listed,
+  must_exist, no_account, owner, request,
 }
 
 // One payment can name several accounts, with spaces between them.
@@ -12,10 +12,10 @@ fn account_ids(payment: Payment, _found: Facts) -> List<Text> {
 
 // Starts a batch in which each account has to exist, and then its region.
 fn start(accounts: [Str], take known: Known<Source, Text>, now: Int) -> PaymentBatch {
-  var rules = Rules<Payment, Source, Text>.new(max_keys: 2)
+  var rules = PaymentRules.new(max_keys: 2)
   rules.set_max_found_age(:accounts, 600)
   rules.set_max_missing_age(:accounts, 60)
-  exists = rules.look_up(rules.field("account"), :accounts, account_ids, :present("doesn't exist"))
+  exists = rules.look_up(rules.field("account"), :accounts, account_ids, must_exist)
   _ = rules.look_up(exists, :regions, owner, :present("is in an unknown region"))
   Batch.with_known(rules, from_accounts(accounts), known, now)
 }
@@ -28,8 +28,7 @@ test "a key that a stage returns twice is asked once, and reported twice" {
   expect batch.next_round() is none
 
   problem = Problem { field: "account", message: "doesn't exist", key: "AC-9" }
-  lookup = Lookup<Source> { kind: :accounts, key: "AC-2" }
-  down = Gap { field: "account", lookup, cause: :failed(Frozen.of("down")) }
+  down = failed(:accounts, "AC-2", "down")
   expect batch.finish() == [:invalid([problem, problem], [down, down])]
 }
 
@@ -42,8 +41,8 @@ test "a failure keeps its first reason" {
   batch.answer_failed(both, "down")
   expect batch.answer(:accounts, "AC-2", :found("eu")) fails :already_answered("AC-2")
   expect batch.finish() == [
-    account_gap(:accounts, "AC-1", :failed(Frozen.of("refused"))),
-    account_gap(:accounts, "AC-2", :failed(Frozen.of("timed out"))),
+    :unverifiable([failed(:accounts, "AC-1", "refused")]),
+    :unverifiable([failed(:accounts, "AC-2", "timed out")]),
   ]
 }
 
@@ -72,7 +71,7 @@ test "a reply that was cut short is remembered until it's forgotten" {
   var second = start(["AC-2"], known, 1060)
   expect second.next_round() is none
   (judged, handed_on) = second.finish_with_known()
-  expect judged.map(pair => pair.1) == [no_account("AC-2")]
+  expect judged.map(pair => pair.1) == [:invalid([no_account("AC-2")], [])]
 
   var corrected = take handed_on
   corrected.forget(:accounts, "AC-2")
@@ -96,7 +95,7 @@ test "what's added during a loan replaces the batch's own newer answer" {
 
   var second = start(["AC-1"], store.lend(), 1010)
   expect second.next_round() is none
-  expect second.finish() == [no_account("AC-1")]
+  expect second.finish() == [:invalid([no_account("AC-1")], [])]
 }
 
 test "a drop waits through a write-off" {
