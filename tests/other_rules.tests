@@ -1,19 +1,11 @@
-// What a user is told when they get something wrong.
-import deferred { AnswerError, Batch, DuplicateField, LoanError, Rules, Stage }
+// Passing a Stage to Rules other than those that returned it.
+import deferred { Batch, Problem, Rules, Stage }
 import runtime
 import sim
 import tasks
 import ./payments {
   Facts, Payment, PaymentRules, Source, account_id, from_accounts, has_prefix, must_exist, owner,
   request,
-}
-
-test "each error says what was wrong, and with which field or key" {
-  expect "{DuplicateField { name: "account" }}" == "the field account is already declared"
-  expect "{AnswerError.not_asked("AC-1")}" == "the key AC-1 wasn't asked for"
-  expect "{AnswerError.already_answered("AC-1")}" == "the key AC-1 already has an answer"
-  expect "{LoanError.already_lent}" == "the known answers are already lent"
-  expect "{LoanError.not_lent}" == "these known answers aren't the ones that are lent"
 }
 
 fn no_objection(_payment: Payment, _found: Facts) -> Text? { none }
@@ -130,4 +122,69 @@ test "a Stage that differs only in a filled-in argument waits for the local chec
   _ = rules.look_up(foreign, :accounts, account_id, :either)
   var batch = Batch.new(rules, from_accounts(["AC-1", "AC-2"]))
   expect batch.next_round() == [request(:accounts, ["AC-2"])]
+}
+
+fn is_unused(_payment: Payment, found: Facts) -> Text? {
+  if found.any(each => each.kind == :references) { "was already used" } else { none }
+}
+
+test "another Rules' lookup of another kind is refused, and a check after my own sees its facts" {
+  sim.allow_panics(1)
+  var mine = PaymentRules.new(100), other = PaymentRules.new(100)
+  account = mine.field("account")
+  _ = mine.look_up(account, :accounts, account_id, :either)
+  my_lookup = mine.look_up(account, :references, account_id, :either)
+  other_lookup = other.look_up(other.field("account"), :references, account_id, :either)
+  expect refusal(mine, other_lookup, each(Use.all)) == is_foreign
+
+  _ = mine.check(my_lookup, is_unused)
+  var batch = Batch.new(mine, from_accounts(["AC-1"]))
+  expect batch.next_round() == [request(:accounts, ["AC-1"]), request(:references, ["AC-1"])]
+  batch.answer(:accounts, "AC-1", :found("eu"))
+  batch.answer(:references, "AC-1", :found("yesterday"))
+  expect batch.finish()
+    == [:invalid([Problem { field: "account", message: "was already used" }], [])]
+}
+
+// With only two kinds, both Rules often look up the same one.
+type TwoKinds = Source where it != :regions
+
+// One lookup, with its kind in each of two Rules. Picks count back from the latest stage, and wrap
+// around.
+data Step { kinds: [TwoKinds; 2], picks: [u8; 2] }
+type Steps = List<Step> where it.size <= 6
+
+fn followed_by(steps: [Step], index: Int) -> List<Int> {
+  steps[index - 1].picks.map(pick => index - 1 - Int(pick) % index)
+}
+
+// Stage 0 is the field, and each step adds another.
+fn declare(steps: Steps, side: Int) -> (PaymentRules, List<Stage<Source>>) {
+  var rules = PaymentRules.new(100)
+  var stages: List<Stage<Source>> = [rules.field("account")]
+  for step in steps {
+    earlier = followed_by(steps, stages.size).map(at => stages[at])
+    stages.push(rules.look_up(earlier[0], step.kinds[side], account_id, :either, earlier[1..]))
+  }
+
+  (rules, stages)
+}
+
+fn has_same_kinds(steps: [Step], index: Int) -> Bool {
+  if index == 0 { return true }
+  kinds = steps[index - 1].kinds
+  kinds[0] == kinds[1] and followed_by(steps, index).all(at => has_same_kinds(steps, at))
+}
+
+test "a Stage is accepted just if it and all that it follows have the same kinds here" (
+  steps: Steps,
+  use: Use,
+) {
+  sim.allow_panics(steps.size)
+  (mine, _) = declare(steps, 0)
+  (_, foreign) = declare(steps, 1)
+  for index, stage in foreign {
+    expected: Text? = if has_same_kinds(steps, index) { none } else { is_foreign }
+    expect refusal(mine, stage, use) == expected
+  }
 }
