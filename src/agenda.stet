@@ -1,6 +1,6 @@
 // Which stages a round has to visit, so that it doesn't pay for those that are still waiting.
 import ./ledger { Ledger, Lookup }
-import ./progress { Progress, keeps_waiting }
+import ./progress { Progress, has_reason_to_ask, has_same_records, keeps_waiting, stages_left }
 import ./rules { Rules }
 
 // One stage of one record.
@@ -183,28 +183,6 @@ spec fn Agenda.is_within(self, records: Int, stages: Int) -> Bool {
       if @has_parked(place, lookup) { place.record < records and place.stage < stages }
     }
   }
-}
-
-internal spec fn stages_left<Record: Owned, Kind: Key + Copy + Owned, Fact: Owned>(
-  records: [Progress<Record, Kind, Fact>],
-) -> Int {
-  records.sum(progress => progress.stages_left())
-}
-
-internal spec fn has_same_records<Record: Owned, Kind: Key + Copy + Owned, Fact: Owned>(
-  now: [Progress<Record, Kind, Fact>],
-  before: [Progress<Record, Kind, Fact>],
-) -> Bool {
-  now.size == before.size
-    and every at, progress in now { identical(progress.record, before[at].record) }
-}
-
-internal spec fn has_reason_to_ask<Record: Owned, Kind: Key + Copy + Owned, Fact: Owned>(
-  records: [Progress<Record, Kind, Fact>],
-  lookup: Lookup<Kind>,
-  rules: Rules<Record, Kind, Fact>,
-) -> Bool {
-  any progress in records { progress.has_reason_to_ask(lookup, rules) }
 }
 
 // New answers lose no stage, so long as those that were parked under them are made due.

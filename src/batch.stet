@@ -1,10 +1,13 @@
 // Takes a list of records through the rules, a round of lookups at a time.
-import ./agenda { Agenda, has_reason_to_ask, has_same_records, stages_left, stays_complete }
+import ./agenda { Agenda, stays_complete }
 import ./answers { Answer, Finding, Status }
 import ./known { Known }
 import ./ledger { AnswerError, Ledger, Lookup }
 import ./memory { Memory }
-import ./progress { Progress, awaits_nothing, is_verdict_for, stays_sound }
+import ./progress {
+  Progress, awaits_nothing, has_reason_to_ask, has_same_records, is_verdict_for, stages_left,
+  stays_sound,
+}
 import ./requests { Request, pack, times_requested }
 import ./rules { Rules }
 import ./verdict { Verdict }

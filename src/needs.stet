@@ -1,6 +1,5 @@
 // Decides whether a lookup stage's answers meet its need. Rounds and verdicts both ask here, so a
-// new need takes no other code. The proofs have their own account of each need, in `is_pass`,
-// `is_failure` and `problems_of`.
+// new need takes no other code. The proofs have their own account of each need, in progress_terms/.
 import ./answers { Cause }
 import ./ledger { Ledger, Lookup }
 

@@ -1,5 +1,10 @@
 // How far one record has got through the rules.
-part progress_cursor, progress_readiness, progress_terms, progress_terms/verdicts, progress_lemmas
+//
+// The terms for claims about a Progress are all in progress_terms/. They mustn't call the code that
+// they judge, or one slip would change both.
+part progress_cursor, progress_readiness, progress_lemmas
+part progress_terms/stages, progress_terms/local_checks, progress_terms/waiting
+part progress_terms/rounds, progress_terms/verdicts
 
 import ./ledger { Ledger, Lookup }
 import ./needs { Need }

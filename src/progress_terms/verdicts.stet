@@ -1,6 +1,48 @@
-// What a verdict has to list, as terms for progress.stet's claims. They mustn't call the code that
-// they judge, or one slip would change both.
+// Terms for which verdict a record deserves, and for the problems and gaps that it has to list.
 part of progress
+
+// Only one verdict meets this, as verdict_is_independent shows.
+internal spec fn is_verdict_for<Record: Owned, Kind: Key + Copy + Owned, Fact: Owned>(
+  record: Record,
+  verdict: Verdict<Kind>,
+  rules: Rules<Record, Kind, Fact>,
+  ledger: Ledger<Kind, Fact>,
+) -> Bool {
+  any progress: Progress<Record, Kind, Fact> {
+    identical(progress.record, record) and progress.ends_with(verdict, rules, ledger)
+  }
+}
+
+// Every stage that these answers allow has run, and the verdict follows from them.
+internal spec fn Progress.ends_with(
+  self,
+  verdict: Verdict<Kind>,
+  rules: Rules<Record, Kind, Fact>,
+  ledger: Ledger<Kind, Fact>,
+) -> Bool {
+  @is_sound(rules, ledger)
+    and @is_advanced(rules.stages.size, rules, ledger)
+    and @deserves(verdict, rules, ledger)
+}
+
+// A record is valid exactly when every stage passed, and invalid exactly when a check or a
+// completed lookup failed it. Each of its problems comes from one of those.
+internal spec fn Progress.deserves(
+  self,
+  verdict: Verdict<Kind>,
+  rules: Rules<Record, Kind, Fact>,
+  ledger: Ledger<Kind, Fact>,
+) -> Bool {
+  @outcomes.size == rules.stages.size
+    and @is_reported_by(verdict, rules, ledger)
+    and (verdict is :valid)
+      == (every index in 0..rules.stages.size { @passed(index, rules, ledger) })
+    and (verdict is :invalid(_, _))
+      == (any index, rule in rules.stages { is_failure(rule, @outcomes[index], ledger) })
+    and if verdict is :invalid(problems, _) {
+      every problem in problems { @has_evidence_of(problem, rules, ledger) }
+    }
+}
 
 // The verdict has each stage's problems and gaps, in order, and nothing else.
 spec fn Progress.is_reported_by(
@@ -93,5 +135,35 @@ spec fn gap_at<Kind: Key + Copy + Owned, Fact: Owned>(
     none => [Gap { field, lookup, cause: :unanswered }]
     some(:failed(reason)) => [Gap { field, lookup, cause: :failed(Frozen.of(reason)) }]
     else => []
+  }
+}
+
+spec fn Progress.has_evidence_of(
+  self,
+  problem: Problem,
+  rules: Rules<Record, Kind, Fact>,
+  ledger: Ledger<Kind, Fact>,
+) -> Bool {
+  @outcomes.size == rules.stages.size
+    and any index, rule in rules.stages { is_evidence_of(problem, rule, @outcomes[index], ledger) }
+}
+
+spec fn is_evidence_of<Record: Owned, Kind: Key + Copy + Owned, Fact: Owned>(
+  problem: Problem,
+  rule: Rule<Record, Kind, Fact>,
+  outcome: Outcome<Kind>,
+  ledger: Ledger<Kind, Fact>,
+) -> Bool {
+  match outcome {
+    :not_run(_) | :withheld => false
+    :checked(problems) => problems.has(problem)
+    :needs(lookups) => rule.work is :lookup(_, _, need)
+      and if need is :any_present(_) {
+        problem.key is none and has_only_missing_keys(lookups, ledger)
+      } else {
+        any lookup in lookups {
+          problem.key == lookup.key and is_disproved(need, lookup, ledger)
+        }
+      }
   }
 }
