@@ -63,7 +63,7 @@ internal fn Agenda.advance<Kind: Key + Copy + Owned, Record: Owned, Fact: Owned>
 
   claim has_same_records(records, old records) and @is_complete(records, rules, ledger)
   claim every progress in records {
-    progress.is_sound(rules, ledger) and progress.is_advanced(rules.stages.size, rules, ledger)
+    progress.is_sound(rules, ledger) and progress.is_advanced(rules, ledger)
   }
 
   claim every lookup in result { has_reason_to_ask(records, lookup, rules) }

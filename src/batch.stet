@@ -116,7 +116,7 @@ pub fn Batch.next_round(edit self) -> List<Request<Kind>>? {
   }
 
   // Every stage that can run has run, and so all that it needs has been asked.
-  claim every progress in @records { progress.is_advanced(@rules.stages.size, @rules, @ledger) }
+  claim every progress in @records { progress.is_advanced(@rules, @ledger) }
   claim every lookup: Lookup<Kind> {
     identical(@ledger.answer_to(lookup), (old @ledger).answer_to(lookup))
   }
@@ -309,7 +309,7 @@ fn conclude<Record: Owned, Kind: Key + Copy + Owned, Fact: Owned>(
   claim result.size == records.size and has_same_records(records, old records)
   claim every at, progress in records { progress.ends_with(result[at], rules, ledger) }
   claim every at, progress in old records {
-    if progress.is_advanced(rules.stages.size, rules, ledger) { identical(records[at], progress) }
+    if progress.is_advanced(rules, ledger) { identical(records[at], progress) }
   }
 
   for edit progress in records { progress.advance(rules, ledger) }
@@ -317,7 +317,7 @@ fn conclude<Record: Owned, Kind: Key + Copy + Owned, Fact: Owned>(
 }
 
 spec fn Batch.is_settled(self) -> Bool {
-  (every progress in @records { progress.is_advanced(@rules.stages.size, @rules, @ledger) })
+  (every progress in @records { progress.is_advanced(@rules, @ledger) })
     and every lookup: Lookup<Kind> { not @ledger.is_open(lookup) }
 }
 

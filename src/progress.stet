@@ -105,8 +105,8 @@ internal fn Progress.advance(
   proved require @is_sound(rules, ledger)
 
   claim @is_sound(rules, ledger) and identical(@record, old @record)
-  claim @is_advanced(rules.stages.size, rules, ledger)
-  claim if (old self).is_advanced(rules.stages.size, rules, ledger) { identical(self, old self) }
+  claim @is_advanced(rules, ledger)
+  claim if (old self).is_advanced(rules, ledger) { identical(self, old self) }
 
   for index, rule in rules.stages {
     if @outcomes[index] is :not_run(_) and @is_ready(rule, rules, ledger) {
@@ -129,7 +129,7 @@ fn Progress.run_stage(
   claim if @outcomes[index] is :needs(_) { may_look_up(@record, rules.stages[index], rules) }
 
   @outcomes[index] = @run(rules.stages[index], rules, ledger)
-  proof runs_soundly(old self, self, index, rules, ledger)
+  proof changes_soundly(old self, self, index, rules, ledger)
 }
 
 fn Progress.run(
@@ -199,7 +199,7 @@ internal fn Progress.verdict(
   rules: Rules<Record, Kind, Fact>,
   ledger: Ledger<Kind, Fact>,
 ) -> Verdict<Kind> {
-  proved require @is_sound(rules, ledger) and @is_advanced(rules.stages.size, rules, ledger)
+  proved require @is_sound(rules, ledger) and @is_advanced(rules, ledger)
 
   claim @deserves(result, rules, ledger)
 

@@ -67,7 +67,7 @@ internal fn Progress.visit(
   // nothing is filed for a caller who answers each round in full.
   if cursor != start {
     @outcomes[index] = :not_run(cursor)
-    proof waits_soundly(old self, self, index, rules, ledger)
+    proof changes_soundly(old self, self, index, rules, ledger)
     return :next_round
   }
 

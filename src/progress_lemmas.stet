@@ -76,54 +76,23 @@ internal proof fn keeps_waiting<Record: Owned, Kind: Key + Copy + Owned, Fact: O
   }
 }
 
-// Running one stage changes nothing that another has seen.
-proof fn runs_soundly<Record: Owned, Kind: Key + Copy + Owned, Fact: Owned>(
+// Running one stage, or moving its cursor, changes nothing that another has seen.
+proof fn changes_soundly<Record: Owned, Kind: Key + Copy + Owned, Fact: Owned>(
   before: Progress<Record, Kind, Fact>,
   after: Progress<Record, Kind, Fact>,
-  ran: Int,
+  changed: Int,
   rules: Rules<Record, Kind, Fact>,
   ledger: Ledger<Kind, Fact>,
 ) {
-  require before.is_sound(rules, ledger),
-    0 <= ran < rules.stages.size,
-    before.outcomes[ran] is :not_run(_)
-  require identical(after.record, before.record), after.outcomes.size == before.outcomes.size
-  require every index, outcome in before.outcomes {
-    index == ran or identical(after.outcomes[index], outcome)
-  }
-
-  require every earlier in rules.stages[ran].after { before.passed(earlier, rules, ledger) }
-  require is_outcome_of(
-    rules.stages[ran],
-    before.record,
-    before.facts_of(rules.stages[ran].after, rules, ledger),
-    after.outcomes[ran],
-  )
-
-  claim after.is_sound(rules, ledger)
-
-  prove every index, rule in rules.stages {
-    if has_run(after.outcomes[index]) {
-      identical(
-        before.facts_of(rule.after, rules, ledger),
-        after.facts_of(rule.after, rules, ledger),
-      )
-    }
-  } by {
-    same_facts(rule.after, rules, before, ledger, after, ledger)
-  }
-}
-
-// Nor does moving a stage's cursor.
-proof fn waits_soundly<Record: Owned, Kind: Key + Copy + Owned, Fact: Owned>(
-  before: Progress<Record, Kind, Fact>,
-  after: Progress<Record, Kind, Fact>,
-  moved: Int,
-  rules: Rules<Record, Kind, Fact>,
-  ledger: Ledger<Kind, Fact>,
-) {
-  require before.is_sound(rules, ledger), after.differs_only_at(moved, before)
-  require after.outcomes.get(moved) is some(:not_run(_))
+  require before.is_sound(rules, ledger), after.differs_only_at(changed, before)
+  require after.outcomes.get(changed) is some(:not_run(_))
+    or (before.can_run(changed, rules, ledger)
+      and is_outcome_of(
+        rules.stages[changed],
+        before.record,
+        before.facts_of(rules.stages[changed].after, rules, ledger),
+        after.outcomes[changed],
+      ))
 
   claim after.is_sound(rules, ledger)
 
@@ -218,10 +187,8 @@ proof fn same_outcomes<Record: Owned, Kind: Key + Copy + Owned, Fact: Owned>(
   second_ledger: Ledger<Kind, Fact>,
 ) {
   require identical(first.record, second.record), 0 <= count <= rules.stages.size
-  require first.is_sound(rules, first_ledger),
-    first.is_advanced(rules.stages.size, rules, first_ledger)
-  require second.is_sound(rules, second_ledger),
-    second.is_advanced(rules.stages.size, rules, second_ledger)
+  require first.is_sound(rules, first_ledger), first.is_advanced(rules, first_ledger)
+  require second.is_sound(rules, second_ledger), second.is_advanced(rules, second_ledger)
   require every outcome in first.outcomes { has_same_answers(outcome, first_ledger, second_ledger) }
 
   claim every index in 0..count {

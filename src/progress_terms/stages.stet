@@ -169,15 +169,14 @@ internal spec fn Progress.is_sound(
   }
 }
 
-// Each of the first count stages has run, unless one that it follows hasn't passed.
+// Each stage has run or is withheld, unless one that it follows hasn't passed.
 internal spec fn Progress.is_advanced(
   self,
-  count: Int,
   rules: Rules<Record, Kind, Fact>,
   ledger: Ledger<Kind, Fact>,
 ) -> Bool {
   @outcomes.size == rules.stages.size and every index, rule in rules.stages {
-    if index < count and @outcomes[index] is :not_run(_) {
+    if @outcomes[index] is :not_run(_) {
       any earlier in rule.after { not @passed(earlier, rules, ledger) }
     }
   }

@@ -20,9 +20,7 @@ internal spec fn Progress.ends_with(
   rules: Rules<Record, Kind, Fact>,
   ledger: Ledger<Kind, Fact>,
 ) -> Bool {
-  @is_sound(rules, ledger)
-    and @is_advanced(rules.stages.size, rules, ledger)
-    and @deserves(verdict, rules, ledger)
+  @is_sound(rules, ledger) and @is_advanced(rules, ledger) and @deserves(verdict, rules, ledger)
 }
 
 // A record is valid exactly when every stage passed, and invalid exactly when a check or a
