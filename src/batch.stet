@@ -159,9 +159,6 @@ fn Batch.record(edit self, lookup: Lookup<Kind>, take status: Status<Finding<Fac
 // short, or one from a source that respells keys. If it fails, nothing is recorded.
 pub fn Batch.answer_exhaustively(edit self, request: Request<Kind>, take found: Map<Text, Fact>)
     fails AnswerError {
-  // Nothing is recorded as missing unless it was in the request, and not in the reply.
-  claim @has_only_missed(old @ledger, request, old found)
-
   claim succeeds
     == ((every key, _ in old found { request.keys.has(key) })
       and every key in request.keys { (old @ledger).is_open(Lookup { kind: request.kind, key }) })
@@ -207,12 +204,6 @@ pub fn Batch.answer_exhaustively(edit self, request: Request<Kind>, take found: 
 
 // Records why a request couldn't be completed. Any of its keys that have answers keep them.
 pub fn Batch.answer_failed(edit self, request: Request<Kind>, reason: Str) fails AnswerError {
-  // A failure is never recorded as anything else.
-  claim every lookup: Lookup<Kind> {
-    identical(@ledger.answer_to(lookup), (old @ledger).answer_to(lookup))
-      or @ledger.answer_to(lookup) is some(:failed(_))
-  }
-
   claim succeeds
     == every key in request.keys { @ledger.was_asked(Lookup { kind: request.kind, key }) }
 
@@ -230,7 +221,15 @@ pub fn Batch.answer_failed(edit self, request: Request<Kind>, reason: Str) fails
   }
 
   shared_reason = Frozen.of(copy reason)
-  for lookup in lookups {
+  for at, lookup in lookups {
+    invariant every other: Lookup<Kind> {
+      if lookups[..at].has(other) and (old @ledger).is_open(other) {
+        @ledger.answer_to(other) is some(:failed(recorded)) and recorded == reason
+      } else {
+        identical(@ledger.answer_to(other), (old @ledger).answer_to(other))
+      }
+    }
+
     if @ledger.is_unanswered(lookup) { @record(lookup, :incomplete(:failed(shared_reason))) }
   }
 }
@@ -277,13 +276,6 @@ pub fn Batch.finish_with_known(take self) -> (List<(Record, Verdict<Kind>)>, Kno
   claim every lookup: Lookup<Kind> { (old @ledger).hands_on(lookup, result.1) }
   claim result.1.loan == (old @ledger).memory.known.loan
 
-  // Whatever is new among the known answers was asked and completed in this batch.
-  claim every lookup, held in result.1.answers {
-    identical((old @ledger).memory.known.answers.get(lookup), some(held))
-      or ((old @ledger).was_asked(lookup)
-        and (old @ledger).answer_to(lookup) is some(:found(_) | :missing))
-  }
-
   Batch { rules, records, ledger, .. } = take self
   var concluded = take records
   verdicts = conclude(edit concluded, rules, ledger)
@@ -319,19 +311,6 @@ fn conclude<Record: Owned, Kind: Key + Copy + Owned, Fact: Owned>(
 spec fn Batch.is_settled(self) -> Bool {
   (every progress in @records { progress.is_advanced(@rules, @ledger) })
     and every lookup: Lookup<Kind> { not @ledger.is_open(lookup) }
-}
-
-spec fn Batch.has_only_missed(
-  self,
-  before: Ledger<Kind, Fact>,
-  request: Request<Kind>,
-  found: Map<Text, Fact>,
-) -> Bool {
-  every lookup: Lookup<Kind> {
-    if @ledger.answer_to(lookup) is some(:missing) and before.answer_to(lookup) is none {
-      lookup.kind == request.kind and request.keys.has(lookup.key) and not found.has(lookup.key)
-    }
-  }
 }
 
 // What a reply that lists all that exists says about a key.

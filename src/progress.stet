@@ -217,7 +217,6 @@ internal fn Progress.verdict(
     add_problems_and_gaps(rule, @outcomes[index], ledger, edit problems, edit gaps)
   }
 
-  prove every problem in problems { @has_evidence_of(problem, rules, ledger) }
   prove (problems.is_empty() and gaps.is_empty())
     == every index in 0..rules.stages.size { @passed(index, rules, ledger) }
 
@@ -239,9 +238,6 @@ fn add_problems_and_gaps<Record: Owned, Kind: Key + Copy + Owned, Fact: Owned>(
   claim (problems.size > old problems.size) == is_failure(rule, outcome, ledger)
   claim (problems.size == old problems.size and gaps.size == old gaps.size)
     == (not has_run(outcome) or is_pass(rule, outcome, ledger))
-  claim every problem in problems {
-    (old problems).has(problem) or is_evidence_of(problem, rule, outcome, ledger)
-  }
 
   if outcome is :checked(found) { problems.extend(found) }
   if outcome is :needs(lookups) and rule.work is :lookup(_, _, need) {

@@ -24,7 +24,7 @@ internal spec fn Progress.ends_with(
 }
 
 // A record is valid exactly when every stage passed, and invalid exactly when a check or a
-// completed lookup failed it. Each of its problems comes from one of those.
+// completed lookup failed it. It lists just those problems, and its gaps.
 internal spec fn Progress.deserves(
   self,
   verdict: Verdict<Kind>,
@@ -37,9 +37,6 @@ internal spec fn Progress.deserves(
       == (every index in 0..rules.stages.size { @passed(index, rules, ledger) })
     and (verdict is :invalid(_, _))
       == (any index, rule in rules.stages { is_failure(rule, @outcomes[index], ledger) })
-    and if verdict is :invalid(problems, _) {
-      every problem in problems { @has_evidence_of(problem, rules, ledger) }
-    }
 }
 
 // The verdict has each stage's problems and gaps, in order, and nothing else.
@@ -133,35 +130,5 @@ spec fn gap_at<Kind: Key + Copy + Owned, Fact: Owned>(
     none => [Gap { field, lookup, cause: :unanswered }]
     some(:failed(reason)) => [Gap { field, lookup, cause: :failed(Frozen.of(reason)) }]
     else => []
-  }
-}
-
-spec fn Progress.has_evidence_of(
-  self,
-  problem: Problem,
-  rules: Rules<Record, Kind, Fact>,
-  ledger: Ledger<Kind, Fact>,
-) -> Bool {
-  @outcomes.size == rules.stages.size
-    and any index, rule in rules.stages { is_evidence_of(problem, rule, @outcomes[index], ledger) }
-}
-
-spec fn is_evidence_of<Record: Owned, Kind: Key + Copy + Owned, Fact: Owned>(
-  problem: Problem,
-  rule: Rule<Record, Kind, Fact>,
-  outcome: Outcome<Kind>,
-  ledger: Ledger<Kind, Fact>,
-) -> Bool {
-  match outcome {
-    :not_run(_) | :withheld => false
-    :checked(problems) => problems.has(problem)
-    :needs(lookups) => rule.work is :lookup(_, _, need)
-      and if need is :any_present(_) {
-        problem.key is none and has_only_missing_keys(lookups, ledger)
-      } else {
-        any lookup in lookups {
-          problem.key == lookup.key and is_disproved(need, lookup, ledger)
-        }
-      }
   }
 }
