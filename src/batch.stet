@@ -247,16 +247,7 @@ pub fn Batch.finish(take self) -> List<Verdict<Kind>> {
     every verdict in result { not verdict.awaits_answer() }
   }
 
-  Batch { rules, records, ledger, .. } = take self
-  var concluded = take records
-  verdicts = conclude(edit concluded, rules, ledger)
-  prove every at, verdict in verdicts {
-    if (old self).is_settled() { not verdict.awaits_answer() }
-  } by {
-    awaits_nothing(concluded[at], verdict, rules, ledger)
-  }
-
-  verdicts
+  @conclude().verdicts
 }
 
 // Does what `finish` does, but returns each record with its verdict, and also the known answers for
@@ -276,36 +267,48 @@ pub fn Batch.finish_with_known(take self) -> (List<(Record, Verdict<Kind>)>, Kno
   claim every lookup: Lookup<Kind> { (old @ledger).hands_on(lookup, result.1) }
   claim result.1.loan == (old @ledger).memory.known.loan
 
+  Conclusion { records, verdicts, ledger } = @conclude()
+  var judged = List<(Record, Verdict<Kind>)>()
+  for at, progress in take records { judged.push((progress.into_record(), verdicts[at])) }
+  (judged, ledger.into_known())
+}
+
+// What's left of a batch once it has finished. There's a verdict for each record.
+data Conclusion<Record: Owned, Kind: Key + Copy + Owned, Fact: Owned> {
+  records: List<Progress<Record, Kind, Fact>>,
+  verdicts: List<Verdict<Kind>>,
+  ledger: Ledger<Kind, Fact>,
+}
+
+// Runs every stage that the answers allow, and judges each record. That uses the batch up, since
+// those stages' lookups are never asked.
+fn Batch.conclude(take self) -> Conclusion<Record, Kind, Fact> {
+  claim result.verdicts.size == old @records.size and has_same_records(result.records, old @records)
+  claim identical(result.ledger, old @ledger)
+  claim every at, progress in result.records {
+    progress.ends_with(result.verdicts[at], old @rules, old @ledger)
+  }
+
+  claim if (old self).is_settled() {
+    every verdict in result.verdicts { not verdict.awaits_answer() }
+  }
+
   Batch { rules, records, ledger, .. } = take self
   var concluded = take records
-  verdicts = conclude(edit concluded, rules, ledger)
+  for edit progress in concluded { progress.advance(rules, ledger) }
+  prove every at, progress in old @records {
+    if progress.is_advanced(rules, ledger) { identical(concluded[at], progress) }
+  }
+
+  verdicts = concluded.map(progress => progress.verdict(rules, ledger))
+  prove every at, progress in concluded { progress.ends_with(verdicts[at], rules, ledger) }
   prove every at, verdict in verdicts {
     if (old self).is_settled() { not verdict.awaits_answer() }
   } by {
     awaits_nothing(concluded[at], verdict, rules, ledger)
   }
 
-  var judged = List<(Record, Verdict<Kind>)>()
-  for at, progress in take concluded { judged.push((progress.into_record(), verdicts[at])) }
-  (judged, ledger.into_known())
-}
-
-// This is apart from `finish` so that its claims can name the records' final state.
-fn conclude<Record: Owned, Kind: Key + Copy + Owned, Fact: Owned>(
-  edit records: List<Progress<Record, Kind, Fact>>,
-  rules: Rules<Record, Kind, Fact>,
-  ledger: Ledger<Kind, Fact>,
-) -> List<Verdict<Kind>> {
-  proved require every progress in records { progress.is_sound(rules, ledger) }
-
-  claim result.size == records.size and has_same_records(records, old records)
-  claim every at, progress in records { progress.ends_with(result[at], rules, ledger) }
-  claim every at, progress in old records {
-    if progress.is_advanced(rules, ledger) { identical(records[at], progress) }
-  }
-
-  for edit progress in records { progress.advance(rules, ledger) }
-  records.map(progress => progress.verdict(rules, ledger))
+  Conclusion { records: concluded, verdicts, ledger }
 }
 
 spec fn Batch.is_settled(self) -> Bool {
