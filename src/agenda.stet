@@ -80,9 +80,16 @@ internal fn Agenda.advance<Kind: Key + Copy + Owned, Record: Owned, Fact: Owned>
   for at, place in places {
     invariant every progress in records { progress.is_sound(rules, ledger) }
     invariant every progress in records { progress.has_true_cursors(rules, ledger) }
+
+    // Each stage that has run has had its lookups collected.
     invariant every progress in records { progress.has_asked_all(ledger, needed) }
+
+    // No stage goes back to waiting.
     invariant stages_left(records) <= stages_left(old records)
+
+    // Only running a stage collects anything, which is why a batch ends.
     invariant needed.is_empty() or stages_left(records) < stages_left(old records)
+
     invariant @is_within(records.size, rules.stages.size)
     invariant every other: Place {
       places[at..].has(other) or @accounts_for(other, records, rules, ledger)

@@ -42,8 +42,6 @@ fn Progress.move_on(
 
   var stages = start.stages, keys = start.keys
   while stages < rule.after.size {
-    invariant @has_reached(Cursor { stages, keys }, rule, rules, ledger)
-
     earlier = rule.after[stages]
     if held_up_at(rules.stages[earlier], @outcomes[earlier], ledger, keys) is some(reached) {
       return Cursor { stages, keys: reached }
