@@ -6,7 +6,7 @@ import ./payments {
   request,
 }
 
-// Keeps its known answers as README.md advises.
+// Keeps its known answers as docs/known-answers.md advises.
 type Service { store: KnownStore<Source, Text> }
 
 fn Service.new(rows: [Row]) -> Service { Service { store: KnownStore.new(known_of(rows)) } }
