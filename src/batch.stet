@@ -147,6 +147,7 @@ pub fn Batch.answer(edit self, kind: Kind, key: Str, take answer: Answer<Fact>) 
   @record(Lookup { kind, key }, answer.into_status())
 }
 
+// This takes a Status and not an Answer, so that `answer_failed` can share one reason among keys.
 fn Batch.record(edit self, lookup: Lookup<Kind>, take status: Status<Finding<Fact>>) {
   @ledger.record(lookup, status)
   @agenda.wake(lookup)

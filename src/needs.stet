@@ -12,9 +12,8 @@ pub type Need = present(Text) | absent(Text) | either | any_present(Text)
 // unless it's about all of them together.
 internal type Obstacle = wrong_key(Size, Str) | incomplete(Size, Cause) | wrong_keys(Str)
 
-// Returns the first obstacle at or after the key at start. The stage has passed if there's none
-// from
-// 0. Even if one key is enough, it waits for them all, or later stages could miss a fact.
+// Returns the first obstacle at or after the key at start. A stage passes if it has none at all.
+// Even if one key is enough, it waits for them all, or later stages could miss a fact.
 internal inline fn Need.next_obstacle<Kind: Key + Copy + Owned, Fact: Owned>(
   self,
   lookups: [Lookup<Kind>],

@@ -55,7 +55,7 @@ fn Progress.move_on(
 }
 
 // Returns none if the stage has passed, and otherwise how many of its keys come before the first
-// obstacle. It doesn't read the keys before start, which are known to meet the need.
+// obstacle. It skips the keys before start, each of which is known to meet the need.
 inline fn held_up_at<Record: Owned, Kind: Key + Copy + Owned, Fact: Owned>(
   rule: Rule<Record, Kind, Fact>,
   outcome: Outcome<Kind>,
